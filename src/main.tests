@@ -1,0 +1,84 @@
+// These tests run the real server on a simulated network, disk and clock.
+import json
+import server/access_test { Customer }
+import server/request_search
+import server/scenarios { Reply, TestClient, anonymous, as_user, day, kill, start, wait }
+import ./examples
+
+fn with_server(scene: fn()) { scenarios.run(main, scene) }
+
+fn sign_up(name: Str) -> TestClient {
+  as_user(name).with_login(anonymous().post("/join", "name={name}&password={name}+password", :form))
+}
+
+fn log_in(name: Str) -> TestClient {
+  as_user(name)
+    .with_login(anonymous().post("/login", "name={name}&password={name}+password", :form))
+}
+
+fn pipeline_json(name: Str) -> Text {
+  json.object().put("name", name).put("scenario", examples.slow_sink()).finish()
+}
+
+test "a pipeline is saved once for each idempotency key, even across a crash" with scenarios {
+  with_server(() => {
+    ann = sign_up("ann").with_header("idempotency-key", "k")
+    first = ann.post("/pipelines", pipeline_json("ingest"))
+    expect first.status() == 201
+    expect first.json_at("scenario") == json.encode(examples.slow_sink())
+
+    kill()
+    start([])
+    expect ann.post("/pipelines", pipeline_json("ingest")).text_at("id") == first.text_at("id")
+    expect scenarios.stored_rows("pipelines").size == 1
+  })
+}
+
+test "a bad scenario is refused, with the reason" with scenarios {
+  with_server(() => {
+    ann = sign_up("ann")
+    for (good, bad, reason) in [
+      (`"low_watermark":2`, `"low_watermark":4`, "must be below the high watermark"),
+      (`"low_watermark":2`, `"low_watermark":5`, "must be below the high watermark"),
+      (`"low_watermark":2`, `"low_watermark":0`, "must be at least 1"),
+      (`"capacity":4`, `"capacity":3`, "can't be above the capacity"),
+      (`"name":"store"`, `"name":"parse"`, "a name of its own"),
+      (`"length":4`, `"length":4,"period":3`, "longer than its period"),
+      (`"steps":40`, `"steps":0`, "steps"),
+      (`"steps":40`, `"steps":1000001`, "steps"),
+      (`"service_rate":1.000`, `"service_rate":-1`, "service_rate"),
+      (`"service_rate":1.000`, `"service_rate":0.0001`, "service_rate"),
+    ] {
+      reply = ann.post("/pipelines", pipeline_json("ingest").replace(good, bad))
+      expect reply.status() == 400 and reply.contains(reason)
+    }
+
+    expect scenarios.stored_rows("pipelines").is_empty()
+  })
+}
+
+// The next tests find each route by themselves. If one of them can't make a request work,
+// send that route one here.
+fn set_up_customer(name: Str) -> Customer {
+  (owner, spare) = (sign_up(name), log_in(name))
+  _ = owner.post("/pipelines", pipeline_json(name))
+  Customer { people: [owner], leavers: [(spare, spare.new_request("POST", "/logout", ""))] }
+}
+
+test "each route keeps customers apart" with scenarios {
+  set_time_limit(5m)
+  access_test.run(with_server, set_up_customer)
+}
+
+test "no sequence of requests breaks a rule" (seed: request_search.Seed) with scenarios {
+  request_search.run(with_server, seed, set_up_customer)
+}
+
+test "an old session needs the password to delete the account" with scenarios {
+  with_server(() => {
+    ann = sign_up("ann")
+    wait(day)
+    expect ann.delete("/me").status() == 403
+    expect ann.call("DELETE", "/me", `{"password":"ann password"}`).status() == 204
+  })
+}

@@ -1,0 +1,47 @@
+// What an engineer describes: the stages, the arrivals and how long to simulate them. The rules are
+// on the types, so a scenario that breaks one is refused as it's read.
+import json { Json }
+
+// A step is a row of the run's spreadsheet, and a spreadsheet has room for just over a million.
+pub const max_steps = 1_000_000
+pub const max_stages = 20
+pub const max_bursts = 100
+pub const max_capacity = 1_000_000_000
+
+pub type Name = Text where 1 <= it.char_count() <= 80
+pub type Steps = Int where 1 <= it <= max_steps
+pub type Items = Int where 0 <= it <= max_capacity
+
+// Items per step. At 0.25, one item takes four steps.
+pub type Rate = Decimal(3) where 0 <= it <= 1_000_000
+
+// A stage, and the queue that it takes its items from. The watermarks are that queue's, so they
+// pause and resume whatever comes before this stage.
+pub data Stage {
+  name: Name,
+  service_rate: Rate,
+  capacity: Items,
+  high_watermark: Items,
+  low_watermark: Items,
+}
+  where low_watermark < high_watermark, "the low watermark must be below the high watermark",
+    1 <= low_watermark, "the low watermark must be at least 1, since no queue falls below 0",
+    high_watermark <= capacity, "the high watermark can't be above the capacity"
+
+// Adds `extra_rate` for `length` steps, beginning at step `start`, and again every `period` steps.
+pub data Burst { start: Steps, length: Steps, extra_rate: Rate, period: Steps? = none }
+  where length <= (period else length), "a burst can't be longer than its period"
+
+pub type Bursts = List<Burst> where it.size <= max_bursts
+pub data Arrivals { rate: Rate, bursts: Bursts = [] }
+
+pub type Stages = List<Stage> where 1 <= it.size <= max_stages
+
+pub data Scenario { steps: Steps, arrivals: Arrivals, stages: Stages }
+  where has_distinct_names(stages), "each stage needs a name of its own"
+
+pub Scenario is Json
+
+fn has_distinct_names(stages: [Stage]) -> Bool {
+  stages.all(stage => stages.count(other => other.name == stage.name) == 1)
+}
