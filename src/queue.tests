@@ -1,0 +1,24 @@
+fn small_queue() -> Queue {
+  Queue(Stage { name: "store", service_rate: 1, capacity: 8, high_watermark: 6, low_watermark: 3 })
+}
+
+test "the feeder pauses at the high watermark, and not one item sooner" {
+  var queue = small_queue()
+  expect queue.advance(taken: 0, offered: 5) == 5 and not queue.is_feeder_paused
+  expect queue.advance(taken: 0, offered: 1) == 1 and queue.is_feeder_paused
+  expect queue.advance(taken: 0, offered: 1) == 0
+}
+
+test "the feeder resumes below the low watermark, and not at it" {
+  var queue = small_queue()
+  _ = queue.advance(taken: 0, offered: 6)
+  expect queue.advance(taken: 3, offered: 9) == 0 and queue.depth == 3 and queue.is_feeder_paused
+  expect queue.advance(taken: 1, offered: 9) == 0 and not queue.is_feeder_paused
+  expect queue.advance(taken: 0, offered: 3) == 3 and not queue.is_feeder_paused
+}
+
+test "a large batch fills the queue, and no more" {
+  var queue = small_queue()
+  _ = queue.advance(taken: 0, offered: 5)
+  expect queue.advance(taken: 2, offered: 100) == 5 and queue.depth == 8
+}
