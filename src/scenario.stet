@@ -15,6 +15,9 @@ pub type Items = Int where 0 <= it <= max_capacity
 // Items per step. At 0.25, one item takes four steps.
 pub type Rate = Decimal(3) where 0 <= it <= 1_000_000
 
+// A Rate's `units` are thousandths of an item.
+pub const units_per_item = 1000
+
 // A stage, and the queue that it takes its items from. The watermarks are that queue's, so they
 // pause and resume whatever comes before this stage.
 pub data Stage {
