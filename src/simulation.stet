@@ -1,0 +1,80 @@
+// A whole pipeline, which advances one step at a time.
+//
+// A run's spreadsheet is made by simulating its scenario again. So a change to what this module or
+// its parts compute would make stored runs' spreadsheets disagree with their summaries.
+import ./queue { follows_watermarks }
+import ./scenario { Scenario }
+import ./source { Source }
+import ./station { Station }
+
+pub type Simulation {
+  pub readonly source: Source,
+  pub readonly stations: List<Station>,
+  pub readonly finished: Int = 0,
+  pub readonly step: Int = 0,  // How many steps have run.
+}
+  claim @stations.size >= 1 and @finished >= 0
+
+  // No queue holds more than its capacity.
+  claim every station in @stations { 0 <= station.queue.depth <= station.queue.stage.capacity }
+
+  // Each item that has arrived is in a queue, in service or finished.
+  claim @source.arrived == @stations.sum(station => station.held()) + @finished
+
+pub fn Simulation.new(scenario: Scenario) -> Simulation {
+  claim result.step == 0 and result.source.arrived == 0
+  claim result.stations.size == scenario.stages.size
+  claim every at, stage in scenario.stages { result.stations[at].queue.stage == stage }
+
+  Simulation {
+    source: Source(scenario.arrivals),
+    stations: scenario.stages.map(stage => Station(stage)),
+  }
+}
+
+pub fn Simulation.is_source_paused(self) -> Bool { @stations[0].queue.is_feeder_paused }
+
+// The last stage has no queue after it, so it never pauses.
+pub fn Simulation.is_paused(self, stage: Size) -> Bool {
+  stage + 1 < @stations.size and @stations[stage + 1].queue.is_feeder_paused
+}
+
+pub fn Simulation.advance(edit self) {
+  claim @step == old @step + 1 and @stations.size == old @stations.size
+  claim every at, before in old @stations {
+    @stations[at].queue.stage == before.queue.stage
+      and follows_watermarks(before.queue, @stations[at].queue)
+  }
+
+  // Whatever is paused moves nothing: no item enters the queue after it, or goes into its service.
+  claim if (old self).is_source_paused() { @source.arrived == old @source.arrived }
+  claim every at, before in old @stations {
+    if (old self).is_paused(at) { @stations[at].in_service == before.in_service }
+  }
+
+  claim every at, before in old @stations {
+    if before.queue.is_feeder_paused { @stations[at].held() <= before.held() }
+  }
+
+  @step += 1
+  @source.produce(@step)
+
+  // Going from the last stage to the first lets a feeder use the room that was made in this step.
+  var leaving = @stations[@stations.size - 1].ready(), is_paused = false
+  @finished += leaving
+  for at in reverse 0..@stations.size {
+    invariant is_paused == (at < @stations.size and (old @stations)[at].queue.is_feeder_paused)
+    invariant every later in at..@stations.size {
+      if (old self).is_paused(later) {
+        @stations[later].in_service == (old @stations)[later].in_service
+      }
+    }
+
+    offered = if at == 0 { @source.backlog() } else { @stations[at - 1].ready() }
+    is_feeder_paused = @stations[at].queue.is_feeder_paused
+    leaving = @stations[at].advance(is_paused, leaving, offered)
+    is_paused = is_feeder_paused
+  }
+
+  @source.release(leaving)
+}
