@@ -18,7 +18,7 @@ import ./pipelines
 import ./state { database }
 
 // A stored row can only be read for its owner.
-claim never uses private_rows.read_as except [access.writer_for]
+claim never uses private_rows.read_as except [access.viewer_for, access.writer_for]
 
 fn add_routes(edit router: http.Router<Text>) {
   accounts.add_routes(edit router)

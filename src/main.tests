@@ -3,6 +3,7 @@ import json
 import server/access_test { Customer }
 import server/request_search
 import server/scenarios { Reply, TestClient, anonymous, as_user, day, kill, start, wait }
+import server/two_worlds
 import ./examples
 
 fn with_server(scene: fn()) { scenarios.run(main, scene) }
@@ -31,6 +32,21 @@ test "a pipeline is saved once for each idempotency key, even across a crash" wi
     start([])
     expect ann.post("/pipelines", pipeline_json("ingest")).text_at("id") == first.text_at("id")
     expect scenarios.stored_rows("pipelines").size == 1
+  })
+}
+
+test "pipelines are listed, shown and deleted" with scenarios {
+  with_server(() => {
+    ann = sign_up("ann")
+    id = ann.post("/pipelines", pipeline_json("ingest")).text_at("id")
+    _ = ann.post("/pipelines", pipeline_json("export"))
+    expect ann.get("/pipelines").text_at("pipelines.1.name") == "export"
+    expect ann.get("/pipelines/{id}").json_at("scenario") == json.encode(examples.slow_sink())
+
+    expect ann.delete("/pipelines/{id}").status() == 204
+    expect ann.get("/pipelines/{id}").status() == 404
+    expect ann.delete("/pipelines/{id}").status() == 404
+    expect ann.get("/pipelines").int_at("pipelines.size") == 1
   })
 }
 
@@ -72,6 +88,17 @@ test "each route keeps customers apart" with scenarios {
 
 test "no sequence of requests breaks a rule" (seed: request_search.Seed) with scenarios {
   request_search.run(with_server, seed, set_up_customer)
+}
+
+test "nobody else can tell that Ann has a pipeline" with scenarios {
+  two_worlds.run(with_server, worlds => {
+    (ann, bo) = (set_up_customer("ann").people[0], set_up_customer("bo").people[0])
+    _ = worlds.secretly(
+      owner: ann,
+      outsiders: [bo, anonymous()],
+      () => ann.post("/pipelines", pipeline_json("secret")),
+    )
+  })
 }
 
 test "an old session needs the password to delete the account" with scenarios {
