@@ -1,0 +1,102 @@
+// Simulates a scenario to its end, and keeps what a comparison needs. Every figure is about how
+// things stand at the end of a step, as in the spreadsheet's rows.
+import json { Json }
+import ./scenario { Scenario }
+import ./simulation { Simulation }
+
+// A chart has a point for each step, or in a longer run for each of this many spans of steps.
+pub const max_chart_points = 200
+
+pub type MeanDepth = Decimal(2)
+
+// How many times something paused, and how many steps ended with it paused.
+pub data Pauses { count: Int = 0, steps: Int = 0 }
+
+pub data SourceSummary { final_backlog: Int, peak_backlog: Int, pauses: Pauses }
+
+pub data StageSummary {
+  name: Text,
+  peak_depth: Int,
+  mean_depth: MeanDepth,
+  final_depth: Int,
+  final_in_service: Int,
+  pauses: Pauses,
+}
+
+pub data Summary { arrived: Int, finished: Int, source: SourceSummary, stages: List<StageSummary> }
+pub Summary is Json
+
+// A queue's depths over one span. It keeps both extremes, so that a chart can't hide a spike.
+pub data DepthRange { least: Int, most: Int }
+
+// `charts` has one for each stage's queue.
+pub data Report { summary: Summary, charts: List<List<DepthRange>> }
+
+pub fn simulate_to_end(scenario: Scenario) -> Report {
+  var simulation = Simulation(scenario)
+  var source = PauseCounter {}, peak_backlog = 0
+  var tallies = scenario.stages.map(_ => StageTally {})
+  points = min(scenario.steps, max_chart_points)
+  for steps_done in 0..scenario.steps {
+    simulation.advance()
+    source.record(simulation.is_source_paused())
+    peak_backlog = max(peak_backlog, simulation.source.backlog())
+    point = steps_done * points / scenario.steps
+    for at, station in simulation.stations {
+      tallies[at].record(point, station.queue.depth, simulation.is_paused(at))
+    }
+  }
+
+  var stages = List<StageSummary>()
+  for at, station in simulation.stations {
+    tally = tallies[at]
+    stages.push(StageSummary {
+      name: station.queue.stage.name,
+      peak_depth: tally.peak_depth,
+      mean_depth: MeanDepth.units(tally.total_depth * 100).div(scenario.steps, :half_even),
+      final_depth: station.queue.depth,
+      final_in_service: station.in_service,
+      pauses: tally.counter.pauses,
+    })
+  }
+
+  summary = Summary {
+    arrived: simulation.source.arrived,
+    finished: simulation.finished,
+    source: SourceSummary {
+      final_backlog: simulation.source.backlog(),
+      peak_backlog,
+      pauses: source.pauses,
+    },
+    stages,
+  }
+
+  Report { summary, charts: tallies.map(tally => tally.chart) }
+}
+
+type PauseCounter { pauses: Pauses = Pauses {}, was_paused: Bool = false }
+
+fn PauseCounter.record(edit self, is_paused: Bool) {
+  if is_paused { @pauses.steps += 1 }
+  if is_paused and not @was_paused { @pauses.count += 1 }
+  @was_paused = is_paused
+}
+
+type StageTally {
+  counter: PauseCounter = PauseCounter {},
+  peak_depth: Int = 0,
+  total_depth: Int = 0,
+  chart: List<DepthRange> = [],
+}
+
+// `point` is the chart's last point, or the one after it.
+fn StageTally.record(edit self, point: Int, depth: Int, is_paused: Bool) {
+  @counter.record(is_paused)
+  @peak_depth = max(@peak_depth, depth)
+  @total_depth += depth
+
+  if point == @chart.size { @chart.push(DepthRange { least: depth, most: depth }) }
+  edit range = @chart[point]
+  range.least = min(range.least, depth)
+  range.most = max(range.most, depth)
+}
