@@ -3,8 +3,8 @@
 import error
 import server/http
 import server/private_rows { Private, Reader }
-import server/saved_state { Tx }
-import ./state { Pipeline, PipelineKey, State }
+import server/saved_state { Operator, Tx }
+import ./state { Pipeline, PipelineKey, Run, RunKey, State }
 
 // Who is asking. The field is private, so that handlers can't read a row themselves.
 pub check Viewer { reader: Reader }
@@ -22,9 +22,18 @@ pub fn writer_for(tx: Tx) -> Viewer {
   Viewer { reader: private_rows.read_as(tx.user_id) }
 }
 
+// Lets background work read a member's rows. Routes have no Operator, so they can't call this.
+pub fn worker_for(_operator: Operator, member_id: Str) -> Viewer {
+  Viewer { reader: private_rows.read_as(member_id) }
+}
+
 pub fn Viewer.id(self) -> Str { @reader.owner }
 
 pub fn Viewer.pipeline_key(self, pipeline_id: Str) -> PipelineKey { (@id(), pipeline_id) }
+
+pub fn Viewer.run_key(self, pipeline_id: Str, run_id: Str) -> RunKey {
+  (@id(), pipeline_id, run_id)
+}
 
 // Returns none if the row is someone else's.
 pub fn Viewer.read<T>(self, stored: Private<T>) -> read T? {
@@ -43,4 +52,17 @@ pub fn pipeline(state: State, viewer: Viewer, id: Str) -> Pipeline {
 pub fn pipelines(state: State, viewer: Viewer) -> List<(Text, Pipeline)> {
   rows = state.pipelines.all().under(viewer.id()).to_list()
   rows.filter_map((((_, id), stored)) => (copy id, copy try viewer.read(stored)))
+}
+
+// A pipeline's runs with their ids, oldest first.
+pub fn runs(state: State, viewer: Viewer, pipeline_id: Str) -> List<(Text, Run)> {
+  rows = state.runs.all().under(viewer.pipeline_key(pipeline_id)).to_list()
+  rows.filter_map((((_, _, id), stored)) => (copy id, copy try viewer.read(stored)))
+}
+
+// Returns none if the run is finished or has been deleted.
+pub fn waiting_run(state: State, viewer: Viewer, key: RunKey) -> Run? {
+  stored = try state.runs.get(key)
+  found = try viewer.read(stored)
+  if found.report is none { found } else { none }
 }

@@ -1,6 +1,8 @@
 // A service that simulates backpressure in a pipeline of bounded queues. NOTES.md lists the rules
 // that must always hold. This is what enforces them:
 // - Bad watermarks are refused: the `where` clauses on scenario.Stage.
+// - Capacities, watermarks and the count of items: the claims in queue.stet and simulation.stet.
+// - A result never changes: `State.rules`.
 // - Members are kept apart: access.stet for reads, and `State.rules` for changes.
 
 import cores
@@ -12,17 +14,24 @@ import server/http
 import server/members
 import server/private_rows
 import server/saved_state
+import server/work_queue
 import ./access
 import ./accounts
 import ./pipelines
 import ./state { database }
+import ./workers { Simulations }
 
 // A stored row can only be read for its owner.
-claim never uses private_rows.read_as except [access.viewer_for, access.writer_for]
+claim never uses private_rows.read_as except [
+  access.viewer_for,
+  access.writer_for,
+  access.worker_for,
+]
 
 fn add_routes(edit router: http.Router<Text>) {
   accounts.add_routes(edit router)
   pipelines.add_routes(edit router)
+  workers.start(edit router)
   router.health("/healthz", () => true)
 }
 
@@ -43,7 +52,7 @@ fn main() {
 
   // Check the settings first, since opening the data may upgrade it, and that can't be undone.
   http_config.validate(host)
-  with saved_state.Store = database.open() {
+  with saved_state.Store = database.open(), Simulations = work_queue.new(workers.queue_capacity) {
     // Up to four cores serve requests. They share what's provided above, and each has its own
     // copy of anything that's created inside this call.
     cores.each(config.core_count(port), _ => {

@@ -2,9 +2,13 @@
 import json
 import server/access_test { Customer }
 import server/request_search
-import server/scenarios { Reply, TestClient, anonymous, as_user, day, kill, start, wait }
+import server/scenarios {
+  Reply, TestClient, anonymous, as_user, becomes_true, day, kill, start, wait,
+}
 import server/two_worlds
 import ./examples
+import ./report
+import ./scenario { Scenario }
 
 fn with_server(scene: fn()) { scenarios.run(main, scene) }
 
@@ -47,6 +51,33 @@ test "pipelines are listed, shown and deleted" with scenarios {
     expect ann.get("/pipelines/{id}").status() == 404
     expect ann.delete("/pipelines/{id}").status() == 404
     expect ann.get("/pipelines").int_at("pipelines.size") == 1
+  })
+}
+
+// Waits until none of a pipeline's runs is waiting, and returns the pipeline.
+fn when_finished(client: TestClient, id: Str, limit: Duration = 5s) -> Reply {
+  expect becomes_true(limit, () => not client.get("/pipelines/{id}").contains(`"waiting"`))
+  client.get("/pipelines/{id}")
+}
+
+fn summary_json(scenario: Scenario) -> Text {
+  json.encode(report.simulate_to_end(scenario).summary)
+}
+
+test "a new pipeline is simulated in the background, and the result is stored" with scenarios {
+  with_server(() => {
+    ann = sign_up("ann")
+    created = ann.post("/pipelines", pipeline_json("ingest"))
+    expect created.text_at("runs.0.status") == "waiting"
+
+    id = created.text_at("id")
+    finished = when_finished(ann, id)
+    expect finished.text_at("runs.0.status") == "finished"
+    expect finished.json_at("runs.0.summary") == summary_json(examples.slow_sink())
+
+    kill()
+    start([])
+    expect ann.get("/pipelines/{id}").body == finished.body
   })
 }
 

@@ -3,9 +3,11 @@ import json { Json }
 import server/http { Created, Reply, Request, Response, SignedIn }
 import server/private_rows { Private }
 import server/verbs { Verbs }
-import ./access
+import ./access { Viewer }
+import ./runs { RunView }
 import ./scenario { Name, Scenario }
-import ./state { database, Pipeline }
+import ./state { database, Pipeline, Run, State }
+import ./workers
 
 pub fn add_routes(edit router: http.Router<Text>) {
   router.write("POST /pipelines", create)
@@ -15,16 +17,32 @@ pub fn add_routes(edit router: http.Router<Text>) {
 }
 
 data NewPipeline is Json { name: Name, scenario: Scenario }
-data PipelineView is Json { id: Text, name: Text, scenario: Scenario }
+data PipelineView is Json { id: Text, name: Text, scenario: Scenario, runs: List<RunView> }
 
+fn view(state: State, viewer: Viewer, id: Str) -> PipelineView {
+  pipeline = access.pipeline(state, viewer, id)
+  PipelineView {
+    id,
+    name: pipeline.name,
+    scenario: pipeline.scenario,
+    runs: access.runs(state, viewer, id).map(((run_id, run)) => runs.view(run_id, run)),
+  }
+}
+
+// Saves the pipeline, along with a first run that has the watermarks as they were described.
 fn create(caller: SignedIn<Text>, request: Request, new: NewPipeline) -> Response {
-  database.write(request, caller, (state, tx) => {
+  (id, run_id) = (runs.new_id(), runs.new_id())
+  response = database.write(request, caller, (state, tx) => {
     viewer = access.writer_for(tx)
-    id = tx.new_id()
     pipeline = Pipeline { name: new.name, scenario: new.scenario }
     state.pipelines.insert(viewer.pipeline_key(id), Private(tx.user_id, pipeline))
-    Created(PipelineView { id, name: new.name, scenario: new.scenario }).respond()
+    baseline = Run { name: "baseline", scenario: new.scenario }
+    state.runs.insert(viewer.run_key(id, run_id), Private(tx.user_id, baseline))
+    Created(view(state, viewer, id)).respond()
   })
+
+  workers.submit(access.viewer_for(caller).run_key(id, run_id))
+  response
 }
 
 data ListedPipeline is Json { id: Text, name: Text }
@@ -41,10 +59,7 @@ fn list(caller: SignedIn<Text>, request: Request) -> PipelineList {
 }
 
 fn show(caller: SignedIn<Text>, request: Request, id: Str) -> PipelineView {
-  database.read(request, state => {
-    pipeline = access.pipeline(state, access.viewer_for(caller), id)
-    PipelineView { id, name: pipeline.name, scenario: pipeline.scenario }
-  })
+  database.read(request, state => view(state, access.viewer_for(caller), id))
 }
 
 fn delete(caller: SignedIn<Text>, request: Request, id: Str) -> Response {
@@ -52,6 +67,7 @@ fn delete(caller: SignedIn<Text>, request: Request, id: Str) -> Response {
     viewer = access.writer_for(tx)
     _ = access.pipeline(state, viewer, id)  // This fails unless the viewer has such a pipeline.
     state.pipelines.remove(viewer.pipeline_key(id))
+    _ = state.runs.remove_range(:under(viewer.pipeline_key(id)))
     http.empty(204)
   })
 }

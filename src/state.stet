@@ -2,31 +2,42 @@
 import server/private_rows { Private }
 import server/saved_state { Tx }
 import server/store
+import ./access
+import ./report { Report }
 import ./scenario { Name, Scenario }
 
 pub const max_pipelines = 200
 
 pub data Pipeline { name: Name, scenario: Scenario }
 
-// The owner, and the pipeline's id.
-pub type PipelineKey = (Text, Text)
+// One simulation of a pipeline. It has no report until a worker has finished it.
+pub data Run { name: Name, scenario: Scenario, report: Report? = none }
 
-pub type State { pub pipelines: store.Table<PipelineKey, Private<Pipeline>> = store.Table() }
+// The owner, the pipeline's id and the run's id.
+pub type PipelineKey = (Text, Text)
+pub type RunKey = (Text, Text, Text)
+
+pub type State {
+  pub pipelines: store.Table<PipelineKey, Private<Pipeline>> = store.Table(),
+  pub runs: store.Table<RunKey, Private<Run>> = store.Table(),
+}
+
 pub State is store.Tables
 
 pub const database = saved_state.Database<State>.new()
 
 // Deletes a removed member's rows. The library calls it as that member.
 pub fn State.remove_member(edit self, edit tx: Tx, _member_id: Str) {
-  State { pipelines: _ } = self  // A new table won't compile until it's listed here.
+  State { pipelines: _, runs: _ } = self  // A new table won't compile until it's listed here.
   _ = @pipelines.remove_range(:under(tx.user_id))
+  _ = @runs.remove_range(:under(tx.user_id))
 }
 
 pub State is saved_state.Stored {
   keeps_members = true
 
   fn rules(before: State, after: State, edit tx: Tx) {
-    State { pipelines } = after  // A new table won't compile until it's listed here.
+    State { pipelines, runs } = after  // A new table won't compile until it's listed here.
 
     only_own_pipelines = pipelines.all_changes(
       before.pipelines,
@@ -34,10 +45,38 @@ pub State is saved_state.Stored {
     ) and pipelines.all_new_values(before.pipelines, row => row.owner, id => id == tx.user_id)
     tx.guard_rule("a member can change only their own pipelines", only_own_pipelines)
 
+    only_own_runs = runs.all_changes(before.runs, ((owner, _, _), _, _) => owner == tx.user_id)
+      and runs.all_new_values(before.runs, row => row.owner, id => id == tx.user_id)
+    tx.guard_rule("a member can change only their own runs", only_own_runs)
+
+    no_stray_runs = runs.all_changes(
+      before.runs,
+      ((owner, id, _), _, run) => run is none or pipelines.has((owner, id)),
+    )
+      and pipelines.all_changes(
+        before.pipelines,
+        (key, _, pipeline) => pipeline is not none or runs.count_under(key) == 0,
+      )
+    tx.guard_rule("each run belongs to a pipeline", no_stray_runs)
+
+    viewer = access.writer_for(tx)
+    results_are_final = runs.all_changes(before.runs, (_, old_row, new_row) => {
+      (some(was), some(now)) = (old_row, new_row) else return true
+      viewer.read(was) is some(old_run)
+        and viewer.read(now) is some(run)
+        and old_run.may_become(run)
+    })
+
+    tx.guard_rule("a run changes only by getting its report, once", results_are_final)
+
     tx.guard_rule(
       "a member's pipelines are within the quota",
       pipelines.count_under(tx.user_id) <= max_pipelines,
       message: "You have too many pipelines. Delete one first.",
     )
   }
+}
+
+fn Run.may_become(self, next: Run) -> Bool {
+  next == self or next == Run { ..self, report: next.report } and @report is none
 }
