@@ -2,7 +2,7 @@
 // that must always hold. This is what enforces them:
 // - Bad watermarks are refused: the `where` clauses on scenario.Stage.
 // - Capacities, watermarks and the count of items: the claims in queue.stet and simulation.stet.
-// - A result never changes: `State.rules`.
+// - Each run gets its result: the sweep in workers.stet. It never changes: `State.rules`.
 // - Members are kept apart: access.stet for reads, and `State.rules` for changes.
 
 import cores

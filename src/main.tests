@@ -1,9 +1,11 @@
 // These tests run the real server on a simulated network, disk and clock.
 import json
+import tasks
 import server/access_test { Customer }
 import server/request_search
 import server/scenarios {
-  Reply, TestClient, anonymous, as_user, becomes_true, day, kill, start, wait,
+  Reply, TestClient, anonymous, as_user, becomes_true, checkpoint, day, kill, power_loss,
+  set_disk_fault, start, wait,
 }
 import server/two_worlds
 import ./examples
@@ -78,6 +80,66 @@ test "a new pipeline is simulated in the background, and the result is stored" w
     kill()
     start([])
     expect ann.get("/pipelines/{id}").body == finished.body
+  })
+}
+
+fn add_pipeline(client: TestClient, i: Int) -> Reply {
+  client.with_header("idempotency-key", "key-{i}").post("/pipelines", pipeline_json("p{i}"))
+}
+
+// This runs many times, each with a different fault inside `simulate`: a crash, a power loss, a
+// full disk or a failed sync, at each write and sync in turn.
+test "whatever fails, an accepted run gets its result and a retry doesn't add another"
+    with scenarios {
+  set_time_limit(5m)
+  with_server(() => {
+    members = [sign_up("ann"), sign_up("bo")]
+    replies = simulate(() => {
+      sent = tasks.map_index(2, i => add_pipeline(members[i], i))
+      wait(1s)
+      sent
+    })
+
+    for i, reply in replies {
+      id = add_pipeline(members[i], i).text_at("id")
+      if reply.end is :status(201) { expect reply.text_at("id") == id }
+      expect members[i].get("/pipelines").int_at("pipelines.size") == 1
+      finished = when_finished(members[i], id, limit: 1m)
+      expect finished.json_at("runs.0.summary") == summary_json(examples.slow_sink())
+    }
+  })
+}
+
+// A slow disk holds up the worker's save, so the run is still waiting when `interrupt` is called.
+fn add_pipeline_and(client: TestClient, interrupt: fn()) -> Text {
+  set_disk_fault(:slow(2s))
+  id = add_pipeline(client, 0).text_at("id")
+  expect client.get("/pipelines/{id}").text_at("runs.0.status") == "waiting"
+  interrupt()
+  id
+}
+
+test "a run that was waiting at a power loss is finished after the restart" with scenarios {
+  with_server(() => {
+    ann = sign_up("ann")
+    id = add_pipeline_and(ann, power_loss)
+    set_disk_fault(:ok)
+    start([])
+    expect when_finished(ann, id).json_at("runs.0.summary") == summary_json(examples.slow_sink())
+  })
+}
+
+test "a run that's deleted while it's simulated stays deleted" with scenarios {
+  with_server(() => {
+    ann = sign_up("ann")
+    since = checkpoint()
+    simulate(only: [], () => {
+      id = add_pipeline(ann, 0).text_at("id")
+      expect ann.delete("/pipelines/{id}").status() == 204
+      wait(1s)
+    })
+
+    expect scenarios.stored_rows("runs").is_empty() and not since.was_logged("rule")
   })
 }
 

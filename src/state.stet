@@ -17,14 +17,26 @@ pub data Run { name: Name, scenario: Scenario, report: Report? = none }
 pub type PipelineKey = (Text, Text)
 pub type RunKey = (Text, Text, Text)
 
+// `waiting` has a single key, which the runs without a report share.
+pub data RunIndexes { waiting: store.Index<Int> }
+
+pub RunIndexes is store.Indexes<RunKey, Private<Run>> {
+  fn add_keys(edit self, _key: RunKey, stored: Private<Run>) {
+    if stored.read_for_index(@waiting).report is none { @waiting.add(1) }
+  }
+}
+
 pub type State {
   pub pipelines: store.Table<PipelineKey, Private<Pipeline>> = store.Table(),
-  pub runs: store.Table<RunKey, Private<Run>> = store.Table(),
+  pub runs: store.Table<RunKey, Private<Run>, store.InMemory, RunIndexes> = store.Table(),
 }
 
 pub State is store.Tables
 
 pub const database = saved_state.Database<State>.new()
+
+// Every member's runs that have no report yet.
+pub fn State.waiting_runs(self) -> List<RunKey> { @runs.all_by(it => it.waiting).keys() }
 
 // Deletes a removed member's rows. The library calls it as that member.
 pub fn State.remove_member(edit self, edit tx: Tx, _member_id: Str) {

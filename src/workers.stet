@@ -1,7 +1,11 @@
 // Simulates runs in the background. Members take turns at the workers, so one member's long runs
 // don't hold up another's.
+//
+// The queue is only in memory. The store is what says that a run is waiting, and a sweep of it
+// finds the runs that the queue lost in a restart, had no room for, or couldn't save.
 import cores
 import error
+import logging
 import tasks
 import server/http
 import server/private_rows { Private }
@@ -13,6 +17,7 @@ import ./report
 import ./state { database, Run, RunKey }
 
 const worker_count = 2
+const sweep_interval = 30s
 pub const queue_capacity = 10_000
 
 pub locked port Simulations = work_queue.Queue<RunKey, ()>
@@ -24,10 +29,30 @@ pub fn start(edit router: http.Router<Text>) {
       _ => work_queue.worker(Simulations, key => finish(operator, key)),
     )
   })
+
+  router.background(sweep)
 }
 
-// Call this once the run has been saved.
-pub fn submit(key: RunKey) { work_queue.add(Simulations, key) }
+// Call this once the run has been saved. A full queue only delays it, so that isn't a failure.
+pub fn submit(key: RunKey) {
+  work_queue.add(Simulations, key) catch e {
+    logging.warn("a run is left for the next sweep", [("reason", "{e}")])
+  }
+}
+
+// Queues one run at a time, so that it neither fills the queue nor takes every worker.
+fn sweep() {
+  loop {
+    for key in database.state().waiting_runs() {
+      work_queue.call(Simulations, key) catch e {
+        if tasks.is_canceled() { return }
+        logging.warn("a run is left for the next sweep", [("run", "{key.2}"), ("reason", "{e}")])
+      }
+    }
+
+    if tasks.sleep(sweep_interval) is not :woke { return }
+  }
+}
 
 // Does nothing if the run is finished or gone, so it's safe to queue a run twice.
 fn finish(operator: Operator, key: RunKey) {
