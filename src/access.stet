@@ -54,6 +54,11 @@ pub fn pipelines(state: State, viewer: Viewer) -> List<(Text, Pipeline)> {
   rows.filter_map((((_, id), stored)) => (copy id, copy try viewer.read(stored)))
 }
 
+pub fn run(state: State, viewer: Viewer, pipeline_id: Str, run_id: Str) -> Run {
+  stored = error.found(state.runs.get(viewer.run_key(pipeline_id, run_id)))
+  error.found(viewer.read(stored))
+}
+
 // A pipeline's runs with their ids, oldest first.
 pub fn runs(state: State, viewer: Viewer, pipeline_id: Str) -> List<(Text, Run)> {
   rows = state.runs.all().under(viewer.pipeline_key(pipeline_id)).to_list()

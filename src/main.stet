@@ -18,6 +18,7 @@ import server/work_queue
 import ./access
 import ./accounts
 import ./pipelines
+import ./runs
 import ./state { database }
 import ./workers { Simulations }
 
@@ -31,6 +32,7 @@ claim never uses private_rows.read_as except [
 fn add_routes(edit router: http.Router<Text>) {
   accounts.add_routes(edit router)
   pipelines.add_routes(edit router)
+  runs.add_routes(edit router)
   workers.start(edit router)
   router.health("/healthz", () => true)
 }

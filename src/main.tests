@@ -10,7 +10,7 @@ import server/scenarios {
 import server/two_worlds
 import ./examples
 import ./report
-import ./scenario { Scenario }
+import ./scenario { Scenario, Stage }
 
 fn with_server(scene: fn()) { scenarios.run(main, scene) }
 
@@ -80,6 +80,69 @@ test "a new pipeline is simulated in the background, and the result is stored" w
     kill()
     start([])
     expect ann.get("/pipelines/{id}").body == finished.body
+  })
+}
+
+fn run_json(name: Str, stage: Str, high: Int, low: Int) -> Text {
+  change = json.object().put("stage", stage).put("high_watermark", high).put("low_watermark", low)
+  "\{\"name\":{json.quote(name)},\"watermarks\":[{change.finish()}]}"
+}
+
+test "other watermarks make another run, and leave the first alone" with scenarios {
+  with_server(() => {
+    ann = sign_up("ann")
+    id = ann.post("/pipelines", pipeline_json("ingest")).text_at("id")
+    baseline = when_finished(ann, id).json_at("runs.0")
+    created = ann.post("/pipelines/{id}/runs", run_json("tight", "store", high: 2, low: 1))
+    expect created.status() == 201
+    expect when_finished(ann, id).json_at("runs.0") == baseline
+
+    var tight = examples.slow_sink()
+    tight.stages[1] = Stage { ..tight.stages[1], high_watermark: 2, low_watermark: 1 }
+    path = "/pipelines/{id}/runs/{created.text_at("id")}"
+    expect ann.get(path).json_at("scenario") == json.encode(tight)
+    expect ann.get(path).json_at("summary") == summary_json(tight)
+    expect summary_json(tight) != summary_json(examples.slow_sink())
+
+    expect ann.delete(path).status() == 204 and ann.get(path).status() == 404
+    expect ann.get("/pipelines/{id}").json_at("runs") == "[{baseline}]"
+  })
+}
+
+test "bad watermarks for another run are refused, with the reason" with scenarios {
+  with_server(() => {
+    ann = sign_up("ann")
+    id = ann.post("/pipelines", pipeline_json("ingest")).text_at("id")
+    for (stage, high, low, reason) in [
+      ("store", 3, 3, "must be below the high watermark"),
+      ("store", 2, 3, "must be below the high watermark"),
+      ("store", 3, 0, "must be at least 1"),
+      ("store", 5, 1, "can't be above the capacity"),
+      ("missing", 3, 1, "no stage with that name"),
+    ] {
+      reply = ann.post("/pipelines/{id}/runs", run_json("bad", stage, high, low))
+      expect reply.status() == 400 and reply.contains(reason)
+      expect reply.text_at("field") == "watermarks[0]"
+    }
+
+    expect ann.get("/pipelines/{id}").int_at("runs.size") == 1
+  })
+}
+
+test "a run that's added as its pipeline is deleted isn't left behind" with scenarios {
+  with_server(() => {
+    ann = sign_up("ann")
+    id = ann.post("/pipelines", pipeline_json("ingest")).text_at("id")
+    (added, deleted) = simulate(
+      only: [],
+      () => tasks.all(
+        () => ann.post("/pipelines/{id}/runs", run_json("tight", "store", 2, 1)).status(),
+        () => ann.delete("/pipelines/{id}").status(),
+      ),
+    )
+    expect added is 201 | 404 and deleted == 204
+    wait(1s)
+    expect scenarios.stored_rows("runs").is_empty()
   })
 }
 
@@ -170,7 +233,8 @@ test "a bad scenario is refused, with the reason" with scenarios {
 // send that route one here.
 fn set_up_customer(name: Str) -> Customer {
   (owner, spare) = (sign_up(name), log_in(name))
-  _ = owner.post("/pipelines", pipeline_json(name))
+  id = owner.post("/pipelines", pipeline_json(name)).text_at("id")
+  _ = owner.post("/pipelines/{id}/runs", run_json(name, "store", 2, 1))
   Customer { people: [owner], leavers: [(spare, spare.new_request("POST", "/logout", ""))] }
 }
 

@@ -1,9 +1,22 @@
-// A pipeline's runs.
+// The routes for a pipeline's runs.
+import error
 import json { Json }
 import uuid
+import server/http { Created, Reply, Request, Response, SignedIn }
+import server/private_rows { Private }
+import server/verbs { Verbs }
+import ./access
 import ./report { Summary }
-import ./scenario { Scenario }
-import ./state { Run }
+import ./scenario { Name, Scenario }
+import ./state { database, Run }
+import ./watermarks
+import ./workers
+
+pub fn add_routes(edit router: http.Router<Text>) {
+  router.write("POST /pipelines/:id/runs", create)
+  router.read("GET /pipelines/:id/runs/:run_id", show)
+  router.write("DELETE /pipelines/:id/runs/:run_id", delete)
+}
 
 // An id that sorts by age. It's made before the change that saves it, and not by `tx.new_id`, since
 // the handler needs it afterward to hand the run to the workers.
@@ -27,4 +40,47 @@ pub fn view(id: Str, run: Run) -> RunView {
     scenario: run.scenario,
     summary: run.report?.summary,
   }
+}
+
+data NewRun is Json { name: Name, watermarks: List<watermarks.Change> }
+
+fn create(caller: SignedIn<Text>, request: Request, id: Str, new: NewRun) -> Response {
+  run_id = new_id()
+  response = database.write(request, caller, (state, tx) => {
+    viewer = access.writer_for(tx)
+    pipeline = access.pipeline(state, viewer, id)
+    scenario = watermarks.apply(pipeline.scenario, new.watermarks) catch e { fail explain(e) }
+    run = Run { name: new.name, scenario }
+    state.runs.insert(viewer.run_key(id, run_id), Private(tx.user_id, run))
+    Created(view(run_id, run)).respond()
+  })
+
+  workers.submit(access.viewer_for(caller).run_key(id, run_id))
+  response
+}
+
+fn explain(refused: watermarks.Refused) -> error.Error {
+  problem = match refused.reason {
+    :unknown_stage => error.bad_request("the pipeline has no stage with that name")
+    :repeated_stage => error.bad_request("that stage is listed twice")
+    :above_capacity => error.bad_request("the high watermark can't be above the capacity")
+  }
+
+  error.with_field(problem, "watermarks[{refused.position}]")
+}
+
+fn show(caller: SignedIn<Text>, request: Request, id: Str, run_id: Str) -> RunView {
+  database.read(
+    request,
+    state => view(run_id, access.run(state, access.viewer_for(caller), id, run_id)),
+  )
+}
+
+fn delete(caller: SignedIn<Text>, request: Request, id: Str, run_id: Str) -> Response {
+  database.write(request, caller, (state, tx) => {
+    viewer = access.writer_for(tx)
+    _ = access.run(state, viewer, id, run_id)  // This fails unless the viewer has such a run.
+    state.runs.remove(viewer.run_key(id, run_id))
+    http.empty(204)
+  })
 }

@@ -7,6 +7,8 @@ import ./report { Report }
 import ./scenario { Name, Scenario }
 
 pub const max_pipelines = 200
+pub const max_runs = 1000
+pub const max_runs_per_pipeline = 50
 
 pub data Pipeline { name: Name, scenario: Scenario }
 
@@ -85,6 +87,21 @@ pub State is saved_state.Stored {
       "a member's pipelines are within the quota",
       pipelines.count_under(tx.user_id) <= max_pipelines,
       message: "You have too many pipelines. Delete one first.",
+    )
+
+    tx.guard_rule(
+      "a member's runs are within the quota",
+      runs.count_under(tx.user_id) <= max_runs,
+      message: "You have too many runs. Delete one first.",
+    )
+
+    tx.guard_rule(
+      "a pipeline's runs are within the quota",
+      runs.all_changes(
+        before.runs,
+        ((owner, id, _), _, _) => runs.count_under((owner, id)) <= max_runs_per_pipeline,
+      ),
+      message: "This pipeline has too many runs. Delete one first.",
     )
   }
 }

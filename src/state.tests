@@ -77,6 +77,26 @@ test "a member has at most 200 pipelines" {
   expect not is_allowed("ann", state => for i in 1..201 { add_pipeline(edit state, "ann", i) })
 }
 
+fn add_runs(edit state: State, pipeline: Int, count: Int) {
+  add_pipeline(edit state, "ann", pipeline)
+  for i in 0..count {
+    add_run(edit state, ("ann", "{pipeline}", "{i}"), waiting_run())
+  }
+}
+
+test "a pipeline has at most 50 runs, and a member at most 1,000" {
+  expect is_allowed("ann", state => add_runs(edit state, pipeline: 1, count: 50))
+  expect not is_allowed("ann", state => add_runs(edit state, pipeline: 1, count: 51))
+
+  extra = each(48, 49)  // Ann has two runs to begin with.
+  allowed = is_allowed("ann", state => {
+    for pipeline in 1..=19 { add_runs(edit state, pipeline, count: 50) }
+    add_runs(edit state, pipeline: 20, count: extra)
+  })
+
+  expect allowed == (extra == 48)
+}
+
 test "a removed member's rows are deleted, and nobody else's are" {
   var state = State {}, tx = saved_state.fake_tx("ann", Moment.epoch())
   for owner in ["ann", "bo"] {

@@ -1,0 +1,27 @@
+import ./examples
+
+fn change(stage: Name, high_watermark: Items, low_watermark: Items) -> Change {
+  Change { stage, high_watermark, low_watermark }
+}
+
+test "only the named stages' watermarks change" {
+  var expected = examples.slow_sink()
+  expect apply(examples.slow_sink(), []) == expected
+
+  expected.stages[1] = Stage { ..expected.stages[1], high_watermark: 2, low_watermark: 1 }
+  expect apply(examples.slow_sink(), [change("store", 2, 1)]) == expected
+
+  expected.stages[0] = Stage { ..expected.stages[0], high_watermark: 6, low_watermark: 5 }
+  expect apply(examples.slow_sink(), [change("store", 2, 1), change("parse", 6, 5)]) == expected
+}
+
+test "a change that doesn't fit the scenario is refused" {
+  for (bad, reason) in [
+    (change("Store", 3, 1), Reason.unknown_stage),
+    (change("parse", 3, 1), Reason.repeated_stage),
+    (change("store", 5, 1), Reason.above_capacity),
+  ] {
+    expect apply(examples.slow_sink(), [change("parse", 2, 1), bad]) fails e
+      and e == Refused { position: 1, reason }
+  }
+}
