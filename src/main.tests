@@ -146,6 +146,26 @@ test "a run that's added as its pipeline is deleted isn't left behind" with scen
   })
 }
 
+test "a run downloads as a spreadsheet, in which no name runs as a formula" with scenarios {
+  with_server(() => {
+    ann = sign_up("ann")
+    described =
+      pipeline_json("ingest").replace("parse", "=1+1").replace(`"steps":40`, `"steps":1001`)
+    created = ann.post("/pipelines", described)
+    sheet =
+      ann.get("/pipelines/{created.text_at("id")}/runs/{created.text_at("runs.0.id")}/sheet.csv")
+    expect sheet.header("content-type") == "text/csv; charset=utf-8"
+    expect sheet.header("content-disposition").contains("baseline.csv")
+
+    lines = sheet.body.lines()
+    expect lines.size == 1002
+      and sheet.body.starts_with("\u{feff}")
+      and lines[0].contains("'=1+1: queue")
+    expect lines[4] == "4,2,pauses,14,6,3,pauses,4,1,running,0"
+    expect lines[1001] == "1001,0,running,16,0,0,running,0,0,running,16"
+  })
+}
+
 fn add_pipeline(client: TestClient, i: Int) -> Reply {
   client.with_header("idempotency-key", "key-{i}").post("/pipelines", pipeline_json("p{i}"))
 }
@@ -233,7 +253,7 @@ test "a bad scenario is refused, with the reason" with scenarios {
 // send that route one here.
 fn set_up_customer(name: Str) -> Customer {
   (owner, spare) = (sign_up(name), log_in(name))
-  id = owner.post("/pipelines", pipeline_json(name)).text_at("id")
+  id = owner.post("/pipelines", pipeline_json(name).replace("parse", name)).text_at("id")
   _ = owner.post("/pipelines/{id}/runs", run_json(name, "store", 2, 1))
   Customer { people: [owner], leavers: [(spare, spare.new_request("POST", "/logout", ""))] }
 }

@@ -1,13 +1,18 @@
 // The routes for a pipeline's runs.
+import csv
 import error
 import json { Json }
+import tasks
 import uuid
+import server/exports
 import server/http { Created, Reply, Request, Response, SignedIn }
 import server/private_rows { Private }
+import server/sheets
 import server/verbs { Verbs }
 import ./access
 import ./report { Summary }
 import ./scenario { Name, Scenario }
+import ./sheet { Sheet }
 import ./state { database, Run }
 import ./watermarks
 import ./workers
@@ -16,6 +21,10 @@ pub fn add_routes(edit router: http.Router<Text>) {
   router.write("POST /pipelines/:id/runs", create)
   router.read("GET /pipelines/:id/runs/:run_id", show)
   router.write("DELETE /pipelines/:id/runs/:run_id", delete)
+  router.with(
+    exports.long,
+    group => group.stream("GET /pipelines/:id/runs/:run_id/sheet.csv", download),
+  )
 }
 
 // An id that sorts by age. It's made before the change that saves it, and not by `tx.new_id`, since
@@ -83,4 +92,27 @@ fn delete(caller: SignedIn<Text>, request: Request, id: Str, run_id: Str) -> Res
     state.runs.remove(viewer.run_key(id, run_id))
     http.empty(204)
   })
+}
+
+const rows_per_batch = 500
+
+fn download(caller: SignedIn<Text>, edit out: http.Stream, id: Str, run_id: Str) {
+  viewer = access.viewer_for(caller)
+  run = access.run(database.state(), viewer, id, run_id)
+  exports.send_with(
+    database.upload_folder().path,
+    caller.id,
+    exports.File { name: "{run.name}.csv", content_type: sheets.content_type },
+    spool => {
+      var rows = Sheet(run.scenario), writer = csv.Writer.for_people(',')
+      rows.write_header(edit writer)
+      while not rows.is_complete() {
+        if not tasks.yield_now() { fail error.unavailable("the download was canceled") }
+        rows.write_rows(edit writer, rows_per_batch)
+        sheets.add(edit spool, edit writer)
+      }
+    },
+    () => database.state().runs.has(viewer.run_key(id, run_id)),
+    edit out,
+  )
 }

@@ -1,0 +1,93 @@
+import ./examples { Sketch }
+import ./report { Pauses }
+
+fn sheet_text(scenario: Scenario) -> Text {
+  var sheet = Sheet(scenario), out = csv.Writer.for_programs(',', :lf)
+  sheet.write_header(edit out)
+  while not sheet.is_complete() { sheet.write_rows(edit out, limit: 7) }
+  out.take_text()
+}
+
+// Stored runs' sheets are made again at each download, so these rows must stay as they are.
+test "a sheet has each step's depths, pauses and resumes" {
+  expect sheet_text(Scenario { ..examples.slow_sink(), steps: 10 }) == """
+    step,source backlog,source state,arrived,parse: queue,parse: in service,parse: state,store: queue,store: in service,store: state,finished
+    1,0,running,4,4,0,running,0,0,running,0
+    2,0,pauses,8,5,3,running,0,0,running,0
+    3,4,resumes,8,2,3,running,3,0,running,0
+    4,2,pauses,14,6,3,pauses,4,1,running,0
+    5,2,paused,14,6,3,paused,3,1,running,1
+    6,2,paused,14,6,3,paused,2,1,running,2
+    7,2,paused,14,6,3,resumes,1,1,running,3
+    8,2,paused,14,3,3,running,3,1,running,4
+    9,2,resumes,14,1,3,pauses,4,1,running,5
+    10,0,running,16,3,3,paused,3,1,running,6
+
+    """
+}
+
+// A sheet's columns, by their titles.
+type Columns { cells: Map<Text, List<Text>> }
+
+fn columns_of(scenario: Scenario) -> Columns {
+  text = sheet_text(scenario)
+  rows = text.lines().map(line => line.split(',').map(cell => "{cell}"))
+  var cells = Map<Text, List<Text>>()
+  for at, title in rows[0] { cells[title] = rows[1..].map(row => row[at]) }
+  Columns { cells }
+}
+
+fn Columns.words(self, title: Str) -> List<Text> { @cells.get(title) else panic("no such column") }
+
+fn Columns.numbers(self, title: Str) -> List<Int> {
+  @words(title).map(cell => cell.to_int() else panic("not a number"))
+}
+
+fn Columns.pauses(self, title: Str) -> Pauses {
+  states = @words(title)
+  count = states.count(state => state == "pauses")
+  Pauses { count, steps: count + states.count(state => state == "paused") }
+}
+
+test "a reader of the sheet sees every rule kept" (sketch: Sketch) {
+  scenario = sketch.scenario(steps: 60)
+  columns = columns_of(scenario)
+  var accounted_for = columns.numbers("finished"), feeder = "source state"
+  for stage in scenario.stages {
+    in_service = columns.numbers("{stage.name}: in service")
+    states = columns.words(feeder)
+    for row, depth in columns.numbers("{stage.name}: queue") {
+      accounted_for[row] += depth + in_service[row]
+      expect 0 <= depth <= stage.capacity
+      expect match states[row] {
+        "running" => depth < stage.high_watermark
+        "pauses" => depth >= stage.high_watermark
+        "paused" => depth >= stage.low_watermark
+        "resumes" => depth < stage.low_watermark
+        else => false
+      }
+    }
+
+    feeder = "{stage.name}: state"
+  }
+
+  expect columns.words(feeder).all(state => state == "running")
+  expect accounted_for == columns.numbers("arrived")
+}
+
+test "the sheet and the summary show the same run" (sketch: Sketch) {
+  scenario = sketch.scenario(steps: 50)
+  (columns, summary) = (columns_of(scenario), report.simulate_to_end(scenario).summary)
+  expect columns.numbers("arrived").last() == some(summary.arrived)
+  expect columns.numbers("finished").last() == some(summary.finished)
+  expect columns.numbers("source backlog").last() == some(summary.source.final_backlog)
+  expect columns.numbers("source backlog").max() == some(summary.source.peak_backlog)
+  expect columns.pauses("source state") == summary.source.pauses
+  for stage in summary.stages {
+    depths = columns.numbers("{stage.name}: queue")
+    expect depths.max() == some(stage.peak_depth) and depths.last() == some(stage.final_depth)
+    expect depths.sum() * 100 == stage.mean_depth.units * 50
+    expect columns.numbers("{stage.name}: in service").last() == some(stage.final_in_service)
+    expect columns.pauses("{stage.name}: state") == stage.pauses
+  }
+}
