@@ -17,6 +17,7 @@ import server/saved_state
 import server/work_queue
 import ./access
 import ./accounts
+import ./pages
 import ./pipelines
 import ./runs
 import ./state { database }
@@ -33,6 +34,7 @@ fn add_routes(edit router: http.Router<Text>) {
   accounts.add_routes(edit router)
   pipelines.add_routes(edit router)
   runs.add_routes(edit router)
+  pages.add_routes(edit router)
   workers.start(edit router)
   router.health("/healthz", () => true)
 }

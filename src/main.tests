@@ -166,6 +166,17 @@ test "a run downloads as a spreadsheet, in which no name runs as a formula" with
   })
 }
 
+test "the comparison page charts each queue in each run" with scenarios {
+  with_server(() => {
+    ann = sign_up("ann")
+    id = ann.post("/pipelines", pipeline_json("ingest")).text_at("id")
+    _ = ann.post("/pipelines/{id}/runs", run_json("tight", "store", high: 2, low: 1))
+    _ = when_finished(ann, id)
+    shown = ann.get("/pipelines/{id}/comparison")
+    expect shown.body.count("<svg") == 4 and shown.contains("tight") and shown.contains("high 2")
+  })
+}
+
 fn add_pipeline(client: TestClient, i: Int) -> Reply {
   client.with_header("idempotency-key", "key-{i}").post("/pipelines", pipeline_json("p{i}"))
 }

@@ -1,0 +1,82 @@
+// The markup that sets a pipeline's runs side by side.
+import markup
+import ./chart
+import ./report { Pauses, Report }
+import ./scenario { Stage }
+import ./state { Pipeline, Run }
+
+// `runs` has each run with its id.
+pub fn render(id: Str, pipeline: Pipeline, runs: [(Text, Run)]) -> Html {
+  var queues = List<Html>()
+  for at, stage in pipeline.scenario.stages { queues.push(queue_section(at, stage, runs)) }
+  rows = runs.map(((run_id, run)) => run_row(id, run_id, run))
+  """
+    <h1>{pipeline.name}</h1>
+    <p>Each run lasts {pipeline.scenario.steps.with_noun("step", "steps")}. The dashed lines are the
+    <span class="high">high</span> and <span class="low">low</span> watermarks.</p>
+    <table>
+    <tr><th>Run</th><th>Arrived</th><th>Finished</th><th>Peak source backlog</th><th>Final source
+    backlog</th><th>Pauses</th><th></th></tr>
+    {rows}
+    </table>
+    {queues}
+    """
+}
+
+fn run_row(id: Str, run_id: Str, run: Run) -> Html {
+  summary =
+    run.report?.summary else return "<tr><td>{run.name}</td><td colspan='6'>Simulating…</td></tr>"
+
+  pauses = summary.source.pauses.count + summary.stages.sum(stage => stage.pauses.count)
+  figures = [
+    summary.arrived,
+    summary.finished,
+    summary.source.peak_backlog,
+    summary.source.final_backlog,
+    pauses,
+  ]
+  var cells = List<Html>()
+  for figure in figures { cells.push("<td>{figure.with_commas()}</td>") }
+  link: Html = "<a href='/pipelines/{id}/runs/{run_id}/sheet.csv'>Spreadsheet</a>"
+  "<tr><td>{run.name}</td>{cells}<td>{link}</td></tr>"
+}
+
+// One stage's queue in each finished run, all on one scale.
+fn queue_section(at: Size, stage: Stage, runs: [(Text, Run)]) -> Html {
+  var top: Int = stage.high_watermark
+  for (_, run) in runs {
+    found = run.report else continue
+    top = max(top, max(run.scenario.stages[at].high_watermark, found.summary.stages[at].peak_depth))
+  }
+
+  figures = runs.filter_map(((_, run)) => queue_figure(at, run, try run.report, top))
+  """
+    <h2>Queue of {stage.name}</h2>
+    <p>Capacity {stage.capacity.with_commas()}, served at
+    {stage.service_rate.text().without_trailing_zeros()} a step. The charts go from 0 to
+    {top.with_commas()}.</p>
+    <div class="charts">{figures}</div>
+    """
+}
+
+fn queue_figure(at: Size, run: Run, found: Report, top: Int) -> Html {
+  (stage, summary) = (run.scenario.stages[at], found.summary.stages[at])
+  caused = if at == 0 {
+    describe_pauses("the source", found.summary.source.pauses)
+  } else {
+    describe_pauses(run.scenario.stages[at - 1].name, found.summary.stages[at - 1].pauses)
+  }
+
+  """
+    <figure><b>{run.name}</b>: <span class="high">high {stage.high_watermark}</span>,
+    <span class="low">low {stage.low_watermark}</span>
+    {chart.draw(found.charts[at], stage, top)}
+    <figcaption>Peak {summary.peak_depth.with_commas()}, mean {summary.mean_depth.text().with_commas()}.
+    {caused}</figcaption></figure>
+    """
+}
+
+fn describe_pauses(feeder: Str, pauses: Pauses) -> Text {
+  if pauses.count == 0 { return "Never paused {feeder}." }
+  "Paused {feeder} {pauses.count.with_noun("time", "times")}, for {pauses.steps.with_noun("step", "steps")}."
+}
