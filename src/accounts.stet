@@ -7,18 +7,20 @@ import ./state { database, State }
 
 pub fn add_routes(edit router: http.Router<Text>) {
   router.write("POST /logout", log_out)
+  router.write("POST /sign-out", sign_out_of_page)
 
   // These hash a password, so they get a longer time limit.
   router.with(members.slow, group => {
     group.write("POST /join", join)
     group.write("POST /login", log_in)
+    group.write("POST /sign-in", sign_in_to_page)
     group.write("DELETE /me", leave)
   })
 
   members.on_removed(edit router, database, State.remove_member)
 }
 
-// server/members limits the rate of these two itself.
+// server/members limits the rate of joining and logging in itself.
 fn join(_: Anyone<NoLimit>, request: Request) -> Response {
   members.sign_up_by_name(request, database)
 }
@@ -29,6 +31,15 @@ fn log_in(_: Anyone<NoLimit>, request: Request) -> Response {
 
 fn log_out(caller: SignedIn<Text>, request: Request) -> Response {
   members.log_out(request, caller, database)
+}
+
+// These two are for the pages' forms, so they lead back to the home page.
+fn sign_in_to_page(_: Anyone<NoLimit>, request: Request) -> Response {
+  members.log_in(request, members.login_in(request, "name"), database, (_, _) => http.redirect("/"))
+}
+
+fn sign_out_of_page(caller: SignedIn<Text>, request: Request) -> Response {
+  members.log_out(request, caller, database, http.redirect("/"))
 }
 
 // Ten minutes after logging in, a member has to send their password to do this.

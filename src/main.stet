@@ -43,6 +43,9 @@ fn sign_in(request: http.SignInRequest) -> auth.SignIn<Text> {
   members.identify_caller(request, database.members())
 }
 
+// A session is a cookie, since a browser has to open the pages and the spreadsheets.
+const store_options = saved_state.Options { members: members.Options { token_transport: :cookie } }
+
 // HOSTS lists the names that the server answers to, and DATA is the folder for its data.
 fn main() {
   system.private_file_modes()  // so that this machine's other users can't read what it saves
@@ -56,7 +59,8 @@ fn main() {
 
   // Check the settings first, since opening the data may upgrade it, and that can't be undone.
   http_config.validate(host)
-  with saved_state.Store = database.open(), Simulations = work_queue.new(workers.queue_capacity) {
+  with saved_state.Store = database.open(store_options),
+      Simulations = work_queue.new(workers.queue_capacity) {
     // Up to four cores serve requests. They share what's provided above, and each has its own
     // copy of anything that's created inside this call.
     cores.each(config.core_count(port), _ => {
@@ -65,7 +69,7 @@ fn main() {
         port,
         http_config,
         sign_in,
-        http.coded_errors,
+        pages.errors,
         add_routes,
         store: database.upkeep(),
       )

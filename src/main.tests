@@ -177,6 +177,25 @@ test "the comparison page charts each queue in each run" with scenarios {
   })
 }
 
+test "a browser signs in by a form, finds its pipelines and signs out" with scenarios {
+  with_server(() => {
+    id = sign_up("ann").post("/pipelines", pipeline_json("ingest")).text_at("id")
+    path = "/pipelines/{id}/comparison"
+    expect anonymous().get(path).header("content-type").starts_with("application/json")
+
+    var browser = anonymous().with_header("accept", "text/html").with_cookies()
+    form = browser.get(path)
+    expect form.status() == 401 and form.contains("/sign-in") and not form.contains("is wrong")
+    expect browser.post("/sign-in", "name=ann&password=a+bad+guess").contains("is wrong")
+    expect browser.post("/sign-in", "name=ann&password=ann+password").contains(path)
+    expect browser.get(path).contains("Queue of store")
+
+    expect browser.post_cross_site("/sign-out", "").status() == 403
+    expect browser.post("/sign-out", "").contains("/sign-in")
+    expect browser.get(path).status() == 401
+  })
+}
+
 fn add_pipeline(client: TestClient, i: Int) -> Reply {
   client.with_header("idempotency-key", "key-{i}").post("/pipelines", pipeline_json("p{i}"))
 }
