@@ -177,6 +177,35 @@ test "the comparison page charts each queue in each run" with scenarios {
   })
 }
 
+test "an open comparison page hears as a run is added, finished and deleted" with scenarios {
+  with_server(() => {
+    (ann, bo) = (sign_up("ann"), sign_up("bo"))
+    id = ann.post("/pipelines", pipeline_json("ingest")).text_at("id")
+    _ = when_finished(ann, id)
+    expect bo.get("/pipelines/{id}/events").status() == 404
+    expect ann.get("/pipelines/{id}/comparison").contains("/live.js")
+    expect anonymous().get("/live.js").contains("EventSource")
+
+    live = ann.stream("/pipelines/{id}/events")
+    expect live.read_for(2s).size == 1
+    _ = ann.post("/pipelines", pipeline_json("another"))
+    expect live.read_for(2s).is_empty()
+
+    set_disk_fault(:slow(2s))  // This keeps the run waiting for long enough to see it.
+    run_id = ann.post("/pipelines/{id}/runs", run_json("tight", "store", 2, 1)).text_at("id")
+    expect live.read_for(500ms).size == 1
+    expect ann.get("/pipelines/{id}/comparison").contains("Simulating")
+    expect live.read_for(10s).size == 1
+    expect not ann.get("/pipelines/{id}/comparison").contains("Simulating")
+
+    set_disk_fault(:ok)
+    _ = ann.delete("/pipelines/{id}/runs/{run_id}")
+    expect live.read_for(2s).size == 1
+    _ = ann.delete("/pipelines/{id}")
+    _ = live.wait_for_close(2s)
+  })
+}
+
 test "a browser signs in by a form, finds its pipelines and signs out" with scenarios {
   with_server(() => {
     id = sign_up("ann").post("/pipelines", pipeline_json("ingest")).text_at("id")
@@ -290,7 +319,7 @@ fn set_up_customer(name: Str) -> Customer {
 
 test "each route keeps customers apart" with scenarios {
   set_time_limit(5m)
-  access_test.run(with_server, set_up_customer)
+  access_test.run(with_server, set_up_customer, [:shared("/live.js")])  // It holds no data.
 }
 
 test "no sequence of requests breaks a rule" (seed: request_search.Seed) with scenarios {

@@ -3,16 +3,20 @@ import error
 import markup
 import server/http { Request, Response, SignedIn }
 import server/page
+import server/updates
 import server/verbs { Verbs }
 import ./access
 import ./comparison
 import ./state { database }
 
 const style: Html = embed "style.html"
+const live_script: Literal = embed "live.js"
 
 pub fn add_routes(edit router: http.Router<Text>) {
   router.read("GET /", home)
   router.read("GET /pipelines/:id/comparison", compare)
+  router.stream("GET /pipelines/:id/events", watch)
+  router.read("GET /live.js", (_: http.Anyone) => http.asset("text/javascript", live_script))
 }
 
 // The response to any failure. A browser that isn't signed in is shown the form for that.
@@ -79,6 +83,23 @@ fn compare(caller: SignedIn<Text>, request: Request, id: Str) -> Response {
     viewer = access.viewer_for(caller)
     pipeline = access.pipeline(state, viewer, id)
     content = comparison.render(id, pipeline, access.runs(state, viewer, id))
-    document(200, pipeline.name, "{navigation}<main>{content}</main>")
+    document(200, pipeline.name, """
+      {navigation}
+      <p id="stale" role="status" class="high" hidden>This page has stopped updating. Reload it.</p>
+      <main>{content}</main>
+      <script type="module" src="/live.js"></script>
+      """)
   })
+}
+
+// Sends `changed` at once, and again whenever one of the pipeline's runs is added, finished or
+// deleted.
+fn watch(caller: SignedIn<Text>, edit out: http.Stream, request: Request, id: Str) {
+  viewer = access.viewer_for(caller)
+  updates.notify_on_change(
+    request,
+    caller.id,
+    edit out,
+    () => some(access.pipeline(database.state(), viewer, id).revision),
+  )
 }

@@ -6,7 +6,6 @@ import tasks
 import uuid
 import server/exports
 import server/http { Created, Reply, Request, Response, SignedIn }
-import server/private_rows { Private }
 import server/sheets
 import server/verbs { Verbs }
 import ./access
@@ -60,7 +59,7 @@ fn create(caller: SignedIn<Text>, request: Request, id: Str, new: NewRun) -> Res
     pipeline = access.pipeline(state, viewer, id)
     scenario = watermarks.apply(pipeline.scenario, new.watermarks) catch e { fail explain(e) }
     run = Run { name: new.name, scenario }
-    state.runs.insert(viewer.run_key(id, run_id), Private(tx.user_id, run))
+    state.put_run(viewer, id, run_id, run)
     Created(view(run_id, run)).respond()
   })
 
@@ -89,7 +88,7 @@ fn delete(caller: SignedIn<Text>, request: Request, id: Str, run_id: Str) -> Res
   database.write(request, caller, (state, tx) => {
     viewer = access.writer_for(tx)
     _ = access.run(state, viewer, id, run_id)  // This fails unless the viewer has such a run.
-    state.runs.remove(viewer.run_key(id, run_id))
+    state.remove_run(viewer, id, run_id)
     http.empty(204)
   })
 }

@@ -2,7 +2,7 @@
 import server/private_rows { Private }
 import server/saved_state { Tx }
 import server/store
-import ./access
+import ./access { Viewer }
 import ./report { Report }
 import ./scenario { Name, Scenario }
 
@@ -10,7 +10,8 @@ pub const max_pipelines = 200
 pub const max_runs = 1000
 pub const max_runs_per_pipeline = 50
 
-pub data Pipeline { name: Name, scenario: Scenario }
+// `revision` rises with each change to its runs, which is how an open page hears of one.
+pub data Pipeline { name: Name, scenario: Scenario, revision: Int = 0 }
 
 // One simulation of a pipeline. It has no report until a worker has finished it.
 pub data Run { name: Name, scenario: Scenario, report: Report? = none }
@@ -36,6 +37,23 @@ pub type State {
 pub State is store.Tables
 
 pub const database = saved_state.Database<State>.new()
+
+// Adds or replaces one of the viewer's runs.
+pub fn State.put_run(edit self, viewer: Viewer, pipeline_id: Str, run_id: Str, take run: Run) {
+  @runs.put(viewer.run_key(pipeline_id, run_id), Private(viewer.id(), run))
+  @raise_revision(viewer, pipeline_id)
+}
+
+pub fn State.remove_run(edit self, viewer: Viewer, pipeline_id: Str, run_id: Str) {
+  @runs.remove(viewer.run_key(pipeline_id, run_id))
+  @raise_revision(viewer, pipeline_id)
+}
+
+fn State.raise_revision(edit self, viewer: Viewer, pipeline_id: Str) {
+  var pipeline = access.pipeline(self, viewer, pipeline_id)
+  pipeline.revision += 1
+  @pipelines.put(viewer.pipeline_key(pipeline_id), Private(viewer.id(), pipeline))
+}
 
 // Every member's runs that have no report yet.
 pub fn State.waiting_runs(self) -> List<RunKey> { @runs.all_by(it => it.waiting).keys() }

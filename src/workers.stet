@@ -8,7 +8,6 @@ import error
 import logging
 import tasks
 import server/http
-import server/private_rows { Private }
 import server/rules
 import server/saved_state { Operator }
 import server/work_queue
@@ -56,14 +55,15 @@ fn sweep() {
 
 // Does nothing if the run is finished or gone, so it's safe to queue a run twice.
 fn finish(operator: Operator, key: RunKey) {
-  owner = access.worker_for(operator, key.0)
-  run = access.waiting_run(database.state(), owner, key) else return
+  (owner, pipeline_id, run_id) = key
+  run = access.waiting_run(database.state(), access.worker_for(operator, owner), key) else return
   found = cores.compute(() => report.simulate_to_end(run.scenario))
     else fail error.unavailable("the simulation was canceled")
 
   database.change(rules.no_caller(), (state, tx) => {
-    tx.act_for(operator, key.0)
-    unfinished = access.waiting_run(state, access.writer_for(tx), key) else return
-    state.runs.put(key, Private(tx.user_id, Run { ..unfinished, report: found }))
+    tx.act_for(operator, owner)
+    viewer = access.writer_for(tx)
+    unfinished = access.waiting_run(state, viewer, key) else return
+    state.put_run(viewer, pipeline_id, run_id, Run { ..unfinished, report: found })
   })
 }
