@@ -39,6 +39,17 @@ pub fn Simulation.is_paused(self, stage: Size) -> Bool {
   stage + 1 < @stations.size and @stations[stage + 1].queue.is_feeder_paused
 }
 
+// How many items have ever entered a stage's queue.
+spec fn Simulation.entered(self, stage: Int) -> Int { held_from(@stations, stage) + @finished }
+
+spec fn held_from(stations: [Station], first: Int) -> Int {
+  if first < 0 or first >= stations.size {
+    0
+  } else {
+    stations[first..].sum(station => station.held())
+  }
+}
+
 pub fn Simulation.advance(edit self) {
   claim @step == old @step + 1 and @stations.size == old @stations.size
   claim every at, before in old @stations {
@@ -53,7 +64,7 @@ pub fn Simulation.advance(edit self) {
   }
 
   claim every at, before in old @stations {
-    if before.queue.is_feeder_paused { @stations[at].held() <= before.held() }
+    if before.queue.is_feeder_paused { @entered(at) == (old self).entered(at) }
   }
 
   @step += 1
@@ -67,6 +78,13 @@ pub fn Simulation.advance(edit self) {
     invariant every later in at..@stations.size {
       if (old self).is_paused(later) {
         @stations[later].in_service == (old @stations)[later].in_service
+      }
+    }
+
+    invariant held_from(@stations, at) + @finished == (old self).entered(at) + leaving
+    invariant every later in at..@stations.size {
+      if (old @stations)[later].queue.is_feeder_paused {
+        held_from(@stations, later) + @finished == (old self).entered(later)
       }
     }
 
