@@ -15,6 +15,16 @@ pub type Reason = unknown_stage | repeated_stage | above_capacity
 
 // Returns the scenario with these changes. Stages that they don't name keep their watermarks.
 pub fn apply(scenario: Scenario, changes: [Change]) -> Scenario {
+  claim if succeeds {
+    result.steps == scenario.steps
+      and result.arrivals == scenario.arrivals
+      and result.stages.size == scenario.stages.size
+  }
+
+  claim if succeeds {
+    every at, stage in scenario.stages { differs_only_in_watermarks(stage, result.stages[at]) }
+  }
+
   var stages = copy scenario.stages
   for position, change in changes {
     at = stages.find_where(stage => stage.name == change.stage)
@@ -35,4 +45,8 @@ pub fn apply(scenario: Scenario, changes: [Change]) -> Scenario {
   }
 
   Scenario { ..scenario, stages }
+}
+
+spec fn differs_only_in_watermarks(a: Stage, b: Stage) -> Bool {
+  a.name == b.name and a.service_rate == b.service_rate and a.capacity == b.capacity
 }
