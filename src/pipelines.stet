@@ -36,7 +36,7 @@ fn create(caller: SignedIn<Text>, request: Request, new: NewPipeline) -> Respons
     viewer = access.writer_for(tx)
     pipeline = Pipeline { name: new.name, scenario: new.scenario }
     state.pipelines.insert(viewer.pipeline_key(id), Private(tx.user_id, pipeline))
-    state.put_run(viewer, id, run_id, Run { name: "baseline", scenario: new.scenario })
+    state.add_run(viewer, id, run_id, Run { name: "baseline", scenario: new.scenario })
     Created(view(state, viewer, id)).respond()
   })
 

@@ -59,7 +59,7 @@ fn create(caller: SignedIn<Text>, request: Request, id: Str, new: NewRun) -> Res
     pipeline = access.pipeline(state, viewer, id)
     scenario = watermarks.apply(pipeline.scenario, new.watermarks) catch e { fail explain(e) }
     run = Run { name: new.name, scenario }
-    state.put_run(viewer, id, run_id, run)
+    state.add_run(viewer, id, run_id, run)
     Created(view(run_id, run)).respond()
   })
 

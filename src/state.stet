@@ -38,9 +38,22 @@ pub State is store.Tables
 
 pub const database = saved_state.Database<State>.new()
 
-// Adds or replaces one of the viewer's runs.
-pub fn State.put_run(edit self, viewer: Viewer, pipeline_id: Str, run_id: Str, take run: Run) {
-  @runs.put(viewer.run_key(pipeline_id, run_id), Private(viewer.id(), run))
+pub fn State.add_run(edit self, viewer: Viewer, pipeline_id: Str, run_id: Str, take run: Run) {
+  @runs.insert(viewer.run_key(pipeline_id, run_id), Private(viewer.id(), run))
+  @raise_revision(viewer, pipeline_id)
+}
+
+// Does nothing if the run already has its report, or has been deleted.
+pub fn State.finish_run(
+  edit self,
+  viewer: Viewer,
+  pipeline_id: Str,
+  run_id: Str,
+  take found: Report,
+) {
+  key = viewer.run_key(pipeline_id, run_id)
+  run = access.waiting_run(self, viewer, key) else return
+  @runs.put(key, Private(viewer.id(), Run { ..run, report: found }))
   @raise_revision(viewer, pipeline_id)
 }
 
@@ -75,11 +88,14 @@ pub State is saved_state.Stored {
       before.pipelines,
       ((owner, _), _, _) => owner == tx.user_id,
     ) and pipelines.all_new_values(before.pipelines, row => row.owner, id => id == tx.user_id)
-    tx.guard_rule("a member can change only their own pipelines", only_own_pipelines)
+    kept_only_own_pipelines =
+      tx.keeps_rule("a member can change only their own pipelines", only_own_pipelines)
+    proved require kept_only_own_pipelines
 
     only_own_runs = runs.all_changes(before.runs, ((owner, _, _), _, _) => owner == tx.user_id)
       and runs.all_new_values(before.runs, row => row.owner, id => id == tx.user_id)
-    tx.guard_rule("a member can change only their own runs", only_own_runs)
+    kept_only_own_runs = tx.keeps_rule("a member can change only their own runs", only_own_runs)
+    proved require kept_only_own_runs
 
     no_stray_runs = runs.all_changes(
       before.runs,
@@ -99,7 +115,9 @@ pub State is saved_state.Stored {
         and old_run.may_become(run)
     })
 
-    tx.guard_rule("a run changes only by getting its report, once", results_are_final)
+    kept_results_are_final =
+      tx.keeps_rule("a run changes only by getting its report, once", results_are_final)
+    proved require kept_results_are_final
 
     tx.guard_rule(
       "a member's pipelines are within the quota",

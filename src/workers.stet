@@ -62,8 +62,6 @@ fn finish(operator: Operator, key: RunKey) {
 
   database.change(rules.no_caller(), (state, tx) => {
     tx.act_for(operator, owner)
-    viewer = access.writer_for(tx)
-    unfinished = access.waiting_run(state, viewer, key) else return
-    state.put_run(viewer, pipeline_id, run_id, Run { ..unfinished, report: found })
+    state.finish_run(access.writer_for(tx), pipeline_id, run_id, found)
   })
 }
