@@ -20,10 +20,12 @@ pub fn add_routes(edit router: http.Router<Text>) {
   router.write("POST /pipelines/:id/runs", create)
   router.read("GET /pipelines/:id/runs/:run_id", show)
   router.write("DELETE /pipelines/:id/runs/:run_id", delete)
-  router.with(
-    exports.long,
-    group => group.stream("GET /pipelines/:id/runs/:run_id/sheet.csv", download),
-  )
+
+  // The largest sheet takes about 5 s to make, which is all that `exports.long` allows. `download`
+  // yields between batches, so more time holds up nobody else.
+  router.with(exports.long, long => long.with(http.Options { cpu: 60s }, group => {
+    group.stream("GET /pipelines/:id/runs/:run_id/sheet.csv", download)
+  }))
 }
 
 // An id that sorts by age. It's made before the change that saves it, and not by `tx.new_id`, since
