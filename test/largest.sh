@@ -1,0 +1,85 @@
+#!/bin/sh
+set -e
+# Runs the largest pipeline that the limits allow through the built server, for what a simulation
+# can't show: real files, real CPU limits, and whether one member's long runs hold up another's.
+
+fail() { echo "largest.sh: $1" >&2; tail -n 20 server.log >&2; exit 1; }
+
+# Runs a command until it succeeds, for up to two minutes.
+eventually() {
+  for _ in $(seq 1200); do
+    if "$@"; then return; fi
+    sleep 0.1
+  done
+  fail "gave up on: $*"
+}
+
+start() {
+  "$PROGRAM" >>server.log 2>&1 &
+  server=$!
+  eventually curl -sf -o /dev/null "$URL/healthz"
+}
+
+# call MEMBER PATH [JSON]
+call() { curl -sS --fail -b "$1.cookies" -c "$1.cookies" ${3:+--json "$3"} "$URL$2"; }
+
+count() { grep -o "$1" | wc -l; }
+id_in() { cut -d '"' -f 4; }
+has_finished() { [ "$(call "$1" "/pipelines/$2" | count '"status":"finished"')" -ge "$3" ]; }
+
+# add_runs MEMBER PIPELINE COUNT, which sets run_id to the last one's id.
+add_runs() {
+  for _ in $(seq "$3"); do
+    run_id=$(call "$1" "/pipelines/$2/runs" '{"name":"again","watermarks":[]}' | id_in)
+  done
+}
+
+# pipeline STEPS: 20 stages, each slower than the one before, and 100 repeating bursts.
+pipeline() {
+  stages=$(for i in $(seq 20); do
+    printf '{"name":"%080d","service_rate":%d.5,"capacity":1000000000,' "$i" $((1000000 - i * 20000))
+    printf '"high_watermark":999999999,"low_watermark":500000000}\n'
+  done | paste -sd , -)
+  bursts=$(for i in $(seq 100); do
+    echo "{\"start\":$i,\"length\":500,\"period\":$((900 + i)),\"extra_rate\":1000000}"
+  done | paste -sd , -)
+  arrivals="{\"rate\":1000000,\"bursts\":[$bursts]}"
+  echo "{\"name\":\"p\",\"scenario\":{\"steps\":$1,\"arrivals\":$arrivals,\"stages\":[$stages]}}"
+}
+
+trap 'kill -KILL $server 2>/dev/null || true' EXIT
+start
+for member in ann bo; do
+  call $member /join "{\"name\":\"$member\",\"password\":\"a long password\"}" >/dev/null
+done
+
+short=$(pipeline 200)
+long_id=$(call ann /pipelines "$(pipeline 1000000)" | id_in)
+add_runs ann "$long_id" 15
+run=/pipelines/$long_id/runs/$run_id
+
+short_id=$(call bo /pipelines "$short" | id_in)
+eventually has_finished bo "$short_id" 1
+if has_finished ann "$long_id" 14; then fail "Bo's run waited behind Ann's"; fi
+
+# The runs that are still waiting outlast a kill.
+kill -KILL $server
+wait $server || true
+start
+eventually has_finished ann "$long_id" 16
+
+# A chart has at most 200 points, so this is as large as a page gets.
+add_runs bo "$short_id" 49
+eventually has_finished bo "$short_id" 50
+charts=$(call bo "/pipelines/$short_id/comparison" | count '<svg')
+[ "$charts" -eq 1000 ] || fail "the page has $charts charts"
+
+finished=$(call ann "$run" | grep -o '"finished":[0-9]*' | cut -d : -f 2)
+last_row=$(call ann "$run/sheet.csv" | tail -n 1 | tr -d '\r')
+case $last_row in
+  1000000,*,"$finished") ;;
+  *) fail "the summary says that $finished finished, but the sheet ends with $last_row" ;;
+esac
+
+kill -TERM $server
+wait $server || fail "the server didn't stop cleanly"
