@@ -23,3 +23,21 @@
 5. A run that was accepted gets its result, even after a crash, and that result never changes.
 6. A run's spreadsheet shows the same run as its summary does.
 7. Nobody else can see or change my pipelines and runs.
+
+## Other rules
+
+- A scenario has up to 1,000,000 steps, 20 stages and 100 bursts. A rate is from 0 to 1,000,000, a
+  capacity is at most 1,000,000,000, and a name has 1 to 80 characters.
+- Each stage needs a name of its own, and a burst can't be longer than its period. Bursts that
+  overlap add up.
+- A service rate of 0 is allowed, and models a stage that's down.
+- A stage can't save up idle time, or the time that it lost to a full queue, beyond a fraction of one
+  item.
+- A run stops after its steps, even if items are still on their way.
+- A summary's `pauses.steps` counts the steps that ended with that stage paused. A stage's `pauses`
+  are its own, and were caused by the next stage's queue.
+- A member may keep 200 pipelines and 1,000 runs, with 50 in one pipeline. Past that, they get 409.
+- Deleting a pipeline deletes its runs, and deleting an account deletes its pipelines.
+- A spreadsheet is made by simulating the stored scenario again, so it can be downloaded while the run
+  is still waiting. A member downloads one at a time, and another gets 429 meanwhile.
+- A chart of more than 200 steps shows the least and greatest depth in each 200th of the run.

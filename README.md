@@ -1,4 +1,101 @@
 # Pipeline Backpressure Simulator
 
-An HTTP service that simulates bounded stage queues with high and low watermarks. SPEC.md describes
-it, and NOTES.md lists the rules that it keeps.
+An HTTP service that shows how a slow stage pushes back on the stages before it. Describe a
+pipeline's stages and arrivals, try other watermarks, compare the runs on a page, and download each
+one as a spreadsheet.
+
+## Running it
+
+    stet build
+    tmp/main
+
+It listens on http://127.0.0.1:8080 and keeps its data in data/. `HOST`, `PORT` and `DATA` change
+those. Sessions are cookies, so to serve other machines, put it behind a proxy that does HTTPS.
+
+Sign up, and describe a pipeline. Its first run, named "baseline", starts in the background.
+
+    curl -c cookies 127.0.0.1:8080/join --json '{"name": "ann", "password": "a long password"}'
+
+    curl -b cookies 127.0.0.1:8080/pipelines --json '{"name": "ingest", "scenario": {
+      "steps": 600,
+      "arrivals": {"rate": 4, "bursts": [{"start": 30, "length": 20, "extra_rate": 16, "period": 200}]},
+      "stages": [
+        {"name": "parse", "service_rate": 15, "capacity": 200, "high_watermark": 160, "low_watermark": 80},
+        {"name": "store", "service_rate": 6.5, "capacity": 100, "high_watermark": 80, "low_watermark": 30}
+      ]}}'
+
+With the `id` in that reply as `$PIPELINE`, try other watermarks. With the `id` in the next as `$RUN`,
+read the run's summary and download its spreadsheet.
+
+    curl -b cookies 127.0.0.1:8080/pipelines/$PIPELINE/runs --json '{"name": "narrow",
+      "watermarks": [{"stage": "store", "high_watermark": 60, "low_watermark": 50}]}'
+
+    curl -b cookies 127.0.0.1:8080/pipelines/$PIPELINE/runs/$RUN
+    curl -b cookies -OJ 127.0.0.1:8080/pipelines/$PIPELINE/runs/$RUN/sheet.csv
+
+To compare the runs, open http://127.0.0.1:8080 in a browser, sign in and choose the pipeline. The
+page updates itself as runs finish.
+
+| Route | What it does |
+|-|-|
+| `POST /join`, `/login`, `/logout`, `DELETE /me` | Accounts |
+| `POST`, `GET /pipelines` | Adds a pipeline, or lists yours |
+| `GET`, `DELETE /pipelines/:id` | A pipeline with its runs |
+| `POST /pipelines/:id/runs` | Adds a run. Stages that it doesn't name keep the pipeline's watermarks |
+| `GET`, `DELETE /pipelines/:id/runs/:run_id` | A run, which is `waiting`, or `finished` with a `summary` |
+| `GET /pipelines/:id/runs/:run_id/sheet.csv` | Its spreadsheet |
+| `GET /pipelines/:id/comparison` | The comparison page |
+| `GET /pipelines/:id/events` | A server-sent `changed` event whenever its runs change |
+
+## How it's simulated
+
+    source → [queue] stage → [queue] stage → finished
+
+Time passes in steps, numbered from 1, and rates are items per step, with up to three decimals. A
+stage's capacity and watermarks belong to the queue that it takes from, so they pause and resume
+whatever comes *before* it. A burst adds its `extra_rate` for `length` steps from `start`, and again
+every `period` steps if it has one. In each step:
+
+1. From the last stage to the first, each one that isn't paused hands on the items that it finished,
+   as far as the next queue has room. The rest stay in service. It then takes from its own queue the
+   items that it will work on in the next step.
+2. Unless it's paused, the source moves the items that are due into the first queue, as far as that
+   has room. The rest are its *backlog*, and haven't arrived yet.
+3. A queue at or above its high watermark pauses whatever feeds it, and one below its low watermark
+   resumes that.
+
+An item spends at least one step in each queue, so a queue holds a step's worth of items even when
+nothing is behind. Choose a step short enough for that to be small beside the watermarks: for 2,000
+items a second and queues of 100, make a step a millisecond and the rate 2.
+
+The spreadsheet has a row for the end of each step, with each queue's depth, the items in service and
+the totals. The source and each stage have a state: `running`, `pauses`, `paused` or `resumes`.
+
+## What's proved and what's tested
+
+Proved of the simulator, for every scenario and step:
+- No queue holds more than its capacity.
+- A stage or the source pauses exactly when the queue after it reaches the high watermark, and resumes
+  exactly when that falls below the low one. While it's paused, it takes and hands on nothing.
+- Nothing is left paused by an empty queue, or running into a full one.
+- Each item that has arrived is in a queue, in service or finished.
+
+Proved of the service, assuming that the library's sign-in and store work:
+- Applying other watermarks leaves the steps, arrivals, service rates and capacities as they were.
+- No route or worker changes another member's rows. None changes a run's scenario, or a result once
+  it's stored.
+
+Checked at run time: a low watermark that isn't below its high one is refused as it's read, and a
+stored row is read only for its owner. Each change is checked against the quotas.
+
+Only tested:
+- That items arrive and are served at the given rates, against a model that moves one at a time, and
+  that no watermarks jam a pipeline.
+- That a run gets the watermarks that were asked for.
+- The summaries, spreadsheets and pages. Tests check the capacities, the pauses and the count of
+  items in the spreadsheet itself, and compare it with the summary.
+- That an accepted run finishes after a crash or a full disk, and that no reply shows one member's
+  data to another.
+- That the largest pipeline works, and that one member's long runs don't hold up another's.
+
+The events that update the page are tested, but the script that reacts to them, src/live.js, isn't.
