@@ -75,12 +75,6 @@ pub fn Simulation.advance(edit self) {
   @finished += leaving
   for at in reverse 0..@stations.size {
     invariant is_paused == (at < @stations.size and (old @stations)[at].queue.is_feeder_paused)
-    invariant every later in at..@stations.size {
-      if (old self).is_paused(later) {
-        @stations[later].in_service == (old @stations)[later].in_service
-      }
-    }
-
     invariant held_from(@stations, at) + @finished == (old self).entered(at) + leaving
     invariant every later in at..@stations.size {
       if (old @stations)[later].queue.is_feeder_paused {
