@@ -39,5 +39,5 @@
 - A member may keep 200 pipelines and 1,000 runs, with 50 in one pipeline. Past that, they get 409.
 - Deleting a pipeline deletes its runs, and deleting an account deletes its pipelines.
 - A spreadsheet is made by simulating the stored scenario again, so it can be downloaded while the run
-  is still waiting. A member downloads one at a time, and another gets 429 meanwhile.
+  is still waiting. A member downloads one of over 5,000 steps at a time, and a second gets 429.
 - A chart of more than 200 steps shows the least and greatest depth in each 200th of the run.

@@ -146,23 +146,49 @@ test "a run that's added as its pipeline is deleted isn't left behind" with scen
   })
 }
 
+// Adds a pipeline whose first stage is named like a formula, and returns the path of its sheet.
+fn add_sheet(client: TestClient, steps: Int) -> Text {
+  described =
+    pipeline_json("ingest").replace("parse", "=1+1").replace(`"steps":40`, "\"steps\":{steps}")
+  created = client.post("/pipelines", described)
+  "/pipelines/{created.text_at("id")}/runs/{created.text_at("runs.0.id")}/sheet.csv"
+}
+
 test "a run downloads as a spreadsheet, in which no name runs as a formula" with scenarios {
+  steps = each(1001, 5000, 5001)  // The last is sent in batches.
   with_server(() => {
     ann = sign_up("ann")
-    described =
-      pipeline_json("ingest").replace("parse", "=1+1").replace(`"steps":40`, `"steps":1001`)
-    created = ann.post("/pipelines", described)
-    sheet =
-      ann.get("/pipelines/{created.text_at("id")}/runs/{created.text_at("runs.0.id")}/sheet.csv")
+    sheet = ann.get(add_sheet(ann, steps))
     expect sheet.header("content-type") == "text/csv; charset=utf-8"
     expect sheet.header("content-disposition").contains("baseline.csv")
+    expect sheet.body.starts_with("\u{feff}step,")
 
     lines = sheet.body.lines()
-    expect lines.size == 1002
-      and sheet.body.starts_with("\u{feff}")
-      and lines[0].contains("'=1+1: queue")
+    expect lines.size == steps + 1 and lines[0].contains("'=1+1: queue")
     expect lines[4] == "4,2,pauses,14,6,3,pauses,4,1,running,0"
-    expect lines[1001] == "1001,0,running,16,0,0,running,0,0,running,16"
+    expect lines[steps] == "{steps},0,running,16,0,0,running,0,0,running,16"
+  })
+}
+
+test "each member has one long download at a time" with scenarios {
+  with_server(() => {
+    (ann, bo) = (sign_up("ann"), sign_up("bo"))
+    (anns, bos) = (add_sheet(ann, 10_001), add_sheet(bo, 10_001))
+
+    // Ann begins a download, and doesn't read it.
+    login = anonymous().post("/login", "name=ann&password=ann+password", :form)
+    cookie = copy login.header("set-cookie").cut(';').0
+    _ = scenarios.write(
+      "stalled",
+      "GET {anns} HTTP/1.1\r\nhost: localhost\r\ncookie: {cookie}\r\n\r\n",
+      0s,
+    )
+    wait(1s)
+    expect ann.get(anns).status() == 429 and bo.get(bos).status() == 200
+
+    scenarios.close("stalled")
+    wait(1s)
+    expect ann.get(anns).status() == 200
   })
 }
 

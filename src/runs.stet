@@ -4,9 +4,9 @@ import error
 import json { Json }
 import tasks
 import uuid
-import server/exports
 import server/http { Created, Reply, Request, Response, SignedIn }
 import server/sheets
+import server/slots
 import server/verbs { Verbs }
 import ./access
 import ./report { Summary }
@@ -20,12 +20,7 @@ pub fn add_routes(edit router: http.Router<Text>) {
   router.write("POST /pipelines/:id/runs", create)
   router.read("GET /pipelines/:id/runs/:run_id", show)
   router.write("DELETE /pipelines/:id/runs/:run_id", delete)
-
-  // The largest sheet takes about 5 s to make, which is all that `exports.long` allows. `download`
-  // yields between batches, so more time holds up nobody else.
-  router.with(exports.long, long => long.with(http.Options { cpu: 60s }, group => {
-    group.stream("GET /pipelines/:id/runs/:run_id/sheet.csv", download)
-  }))
+  router.stream("GET /pipelines/:id/runs/:run_id/sheet.csv", download)
 }
 
 // An id that sorts by age. It's made before the change that saves it, and not by `tx.new_id`, since
@@ -95,25 +90,30 @@ fn delete(caller: SignedIn<Text>, request: Request, id: Str, run_id: Str) -> Res
   })
 }
 
-const rows_per_batch = 500
+const rows_per_batch = 5000
+const long_downloads = slots.Limit { name: "long downloads", max_per_key: 1 }
 
+// A sheet can take 500 MB, so one of more than a batch is sent as it's made.
 fn download(caller: SignedIn<Text>, edit out: http.Stream, id: Str, run_id: Str) {
-  viewer = access.viewer_for(caller)
-  run = access.run(database.state(), viewer, id, run_id)
-  exports.send_with(
-    database.upload_folder().path,
-    caller.id,
-    exports.File { name: "{run.name}.csv", content_type: sheets.content_type },
-    spool => {
-      var rows = Sheet(run.scenario), writer = csv.Writer.for_people(',')
-      rows.write_header(edit writer)
-      while not rows.is_complete() {
+  run = access.run(database.state(), access.viewer_for(caller), id, run_id)
+  file_name = "{run.name}.csv"
+  var sheet = Sheet(run.scenario), batch = csv.Writer.for_people(',')
+  sheet.write_header(edit batch)
+  sheet.write_rows(edit batch, rows_per_batch)
+  if sheet.is_complete() { return out.send(sheets.download(file_name, batch)) }
+
+  sent = slots.try_run(long_downloads, caller.id, () => {
+    out.send_with(http.bytes(200, sheets.content_type, []).as_attachment(file_name), to => {
+      to.add("\u{feff}{batch.take_text()}")  // Excel needs this byte-order mark.
+      while not sheet.is_complete() {
         if not tasks.yield_now() { fail error.unavailable("the download was canceled") }
-        rows.write_rows(edit writer, rows_per_batch)
-        sheets.add(edit spool, edit writer)
+        sheet.write_rows(edit batch, rows_per_batch)
+        to.add_now(batch.take_text())
       }
-    },
-    () => database.state().runs.has(viewer.run_key(id, run_id)),
-    edit out,
-  )
+    })
+  })
+
+  if sent is none {
+    fail error.new(429, "wait for your other long download to end")
+  }
 }
