@@ -82,8 +82,8 @@ Proved of the simulator, for every scenario and step:
 
 Proved of the service, assuming that the library's sign-in and store work:
 - Applying other watermarks leaves the steps, arrivals, service rates and capacities as they were.
-- No route or worker changes another member's rows. None changes a run's scenario, or a result once
-  it's stored.
+- A change touches only the pipelines and runs of the member that it's made for. No change edits a
+  run's scenario, or a result once it's stored.
 
 Checked at run time: a low watermark that isn't below its high one is refused as it's read, and a
 stored row is read only for its owner. Each change is checked against the quotas.
