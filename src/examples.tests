@@ -1,5 +1,5 @@
 // Scenarios that several test files use.
-import ./scenario { Arrivals, Burst, Rate, Scenario, Stage, Steps }
+import ./scenario { max_bursts, max_stages, Arrivals, Burst, Rate, Scenario, Stage, Steps }
 
 // A fast stage that feeds a slow one, and a burst that fills both of their queues.
 pub fn slow_sink() -> Scenario {
@@ -15,39 +15,52 @@ pub fn slow_sink() -> Scenario {
 
 type Small = Int where 0 <= it <= 5
 type Tenths = Int where 0 <= it <= 60
+type Thousandths = Int where 0 <= it <= 99
+type StageCount = Int where 1 <= it <= max_stages
 
-pub data StageSketch { rate: Tenths, low: Small, gap: Small, headroom: Small }
-pub data BurstSketch { start: Small, length: Small, rest: Small?, rate: Tenths }
+// Drawn numbers lean toward 0, so a single count of thousandths would seldom reach a whole item.
+pub data RateSketch { tenths: Tenths, thousandths: Thousandths }
+
+fn RateSketch.times(self, scale: Int) -> Rate { Rate.units((@tenths * 100 + @thousandths) * scale) }
+
+pub data StageSketch { rate: RateSketch, low: Small, gap: Small, headroom: Small }
+pub data BurstSketch { start: Small, length: Small, rest: Small?, rate: RateSketch }
 
 // What a test generates in place of a scenario. Every sketch is valid, and its queues are small
-// enough to fill.
+// enough for its rates to fill. Its stages repeat until there are `stage_count` of them.
 pub data Sketch {
-  rate: Tenths,
+  rate: RateSketch,
   bursts: List<BurstSketch>,
   first: StageSketch,
   others: List<StageSketch>,
+  stage_count: StageCount,
 }
 
-pub fn Sketch.scenario(self, steps: Steps) -> Scenario {
-  var stages = List<Stage>()
-  for at, stage in [@first] + @others.first_items(4) {
-    low_watermark = 1 + stage.low
-    high_watermark = low_watermark + 1 + stage.gap
-    stages.push(Stage {
+// At this scale, a sketch's fastest burst is near the limit of a Rate.
+pub const largest_scale = 54_001
+
+// `scale` multiplies the rates and the queues alike. At 1, a queue holds at most 17 items.
+pub fn Sketch.scenario(self, steps: Steps, scale: Int = 1) -> Scenario {
+  drawn = [@first] + @others
+  stages = List.filled_by(@stage_count, at => {
+    stage = drawn[at % drawn.size]
+    low_watermark = 1 + stage.low * scale
+    high_watermark = low_watermark + 1 + stage.gap * scale
+    Stage {
       name: "s{at}",
-      service_rate: Rate.units(stage.rate * 100),
-      capacity: high_watermark + stage.headroom,
+      service_rate: stage.rate.times(scale),
+      capacity: high_watermark + stage.headroom * scale,
       high_watermark,
       low_watermark,
-    })
-  }
+    }
+  })
 
-  bursts = @bursts.first_items(3).map(burst => Burst {
+  bursts = @bursts.first_items(max_bursts).map(burst => Burst {
     start: 1 + burst.start * 3,
     length: 1 + burst.length,
-    extra_rate: Rate.units(burst.rate * 300),
+    extra_rate: burst.rate.times(scale * 3),
     period: burst.rest.map(rest => 1 + burst.length + rest * 4),
   })
 
-  Scenario { steps, arrivals: Arrivals { rate: Rate.units(@rate * 100), bursts }, stages }
+  Scenario { steps, arrivals: Arrivals { rate: @rate.times(scale), bursts }, stages }
 }

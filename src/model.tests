@@ -1,7 +1,7 @@
 // A slow model of the rules in README.md, which moves numbered items one at a time. It calls
 // nothing of the simulator's.
 import ./examples { Sketch }
-import ./scenario { Arrivals, Burst, Scenario }
+import ./scenario { Arrivals, Burst, Rate, Scenario }
 import ./simulation { Simulation }
 
 data ModelStage {
@@ -83,7 +83,7 @@ fn Model.advance(edit self, scenario: Scenario, step: Int) {
 }
 
 test "the simulator agrees with the model at every step" (sketch: Sketch) {
-  scenario = sketch.scenario(steps: 80)
+  scenario = sketch.scenario(steps: 120, scale: each(1, 23))
   var simulation = Simulation(scenario)
   var model = Model { stages: scenario.stages.map(_ => ModelStage {}) }
   for step in 1..=scenario.steps {
@@ -101,11 +101,20 @@ test "the simulator agrees with the model at every step" (sketch: Sketch) {
 }
 
 test "no watermarks can jam a pipeline whose stages all work" (sketch: Sketch) {
-  var scenario = sketch.scenario(steps: 3000)
-  scenario.arrivals = Arrivals { rate: 0, bursts: [Burst { start: 1, length: 2, extra_rate: 20 }] }
+  scale = each(1, 23)
+  var scenario = sketch.scenario(steps: 3000, scale)
+  burst = Burst { start: 1, length: 2, extra_rate: Rate.units(20_000 * scale) }
+  scenario.arrivals = Arrivals { rate: 0, bursts: [burst] }
   var simulation = Simulation(scenario)
-  for _ in 0..scenario.steps { simulation.advance() }
+  if scenario.stages.any(stage => stage.service_rate == 0) {
+    for _ in 0..scenario.steps { simulation.advance() }
+    expect simulation.finished == 0
+    return
+  }
 
-  has_stalled_stage = scenario.stages.any(stage => stage.service_rate == 0)
-  expect simulation.finished == if has_stalled_stage { 0 } else { 40 }
+  // This is how long it would take if only one item were in the pipeline at a time.
+  items = 40 * scale
+  limit = items * scenario.stages.sum(stage => 2 + Int(1000).ceil_div(stage.service_rate.units))
+  while simulation.finished < items and simulation.step < limit { simulation.advance() }
+  expect simulation.finished == items
 }

@@ -1,4 +1,4 @@
-import ./examples { Sketch }
+import ./examples { largest_scale, Sketch }
 
 // simulation.tests shows these ten steps one by one.
 test "a summary has the peaks, means and pauses" {
@@ -41,7 +41,7 @@ test "a long run's chart keeps both extremes of each span" {
 }
 
 test "a report accounts for every item, and its charts show each peak" (sketch: Sketch) {
-  scenario = sketch.scenario(steps: each(1, 199, 200, 201, 399))
+  scenario = sketch.scenario(steps: each(1, 199, 200, 201, 399), scale: each(1, largest_scale))
   Report { summary, charts } = simulate_to_end(scenario)
   held = summary.stages.sum(stage => stage.final_depth + stage.final_in_service)
   expect summary.arrived == held + summary.finished

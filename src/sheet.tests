@@ -1,7 +1,7 @@
-import ./examples { Sketch }
+import ./examples { largest_scale, Sketch }
 import ./report { Pauses }
 
-fn sheet_text(scenario: Scenario) -> Text {
+pub fn sheet_text(scenario: Scenario) -> Text {
   var sheet = Sheet(scenario), out = csv.Writer.for_programs(',', :lf)
   sheet.write_header(edit out)
   while not sheet.is_complete() { sheet.write_rows(edit out, limit: 7) }
@@ -50,7 +50,7 @@ fn Columns.pauses(self, title: Str) -> Pauses {
 }
 
 test "a reader of the sheet sees every rule kept" (sketch: Sketch) {
-  scenario = sketch.scenario(steps: 60)
+  scenario = sketch.scenario(steps: 60, scale: each(1, largest_scale))
   columns = columns_of(scenario)
   var accounted_for = columns.numbers("finished"), feeder = "source state"
   for stage in scenario.stages {
@@ -76,7 +76,7 @@ test "a reader of the sheet sees every rule kept" (sketch: Sketch) {
 }
 
 test "the sheet and the summary show the same run" (sketch: Sketch) {
-  scenario = sketch.scenario(steps: 50)
+  scenario = sketch.scenario(steps: 50, scale: each(1, largest_scale))
   (columns, summary) = (columns_of(scenario), report.simulate_to_end(scenario).summary)
   expect columns.numbers("arrived").last() == some(summary.arrived)
   expect columns.numbers("finished").last() == some(summary.finished)

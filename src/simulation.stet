@@ -2,6 +2,7 @@
 //
 // A run's spreadsheet is made by simulating its scenario again. So a change to what this module or
 // its parts compute would make stored runs' spreadsheets disagree with their summaries.
+// pinned.tests is there to catch one.
 import ./queue { follows_watermarks }
 import ./scenario { Scenario }
 import ./source { Source }
