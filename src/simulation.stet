@@ -5,7 +5,7 @@
 // pinned.tests is there to catch one.
 import ./queue { follows_watermarks }
 import ./scenario { Scenario }
-import ./source { Source }
+import ./source { due_through, Source }
 import ./station { Station }
 
 pub type Simulation {
@@ -14,7 +14,7 @@ pub type Simulation {
   pub readonly finished: Int = 0,
   pub readonly step: Int = 0,  // How many steps have run.
 }
-  claim @stations.size >= 1 and @finished >= 0
+  claim @stations.size >= 1 and @finished >= 0 and @step >= 0
 
   // No queue holds more than its capacity.
   claim every station in @stations { 0 <= station.queue.depth <= station.queue.stage.capacity }
@@ -22,8 +22,13 @@ pub type Simulation {
   // Each item that has arrived is in a queue, in service or finished.
   claim @source.arrived == @stations.sum(station => station.held()) + @finished
 
+  // Each item that has fallen due is in the backlog or has arrived, and no other item is.
+  claim @source.due_units == due_through(@source.arrivals, @step)
+  claim @source.backlog() + @source.arrived == due_through(@source.arrivals, @step) / 1000
+
 pub fn Simulation.new(scenario: Scenario) -> Simulation {
   claim result.step == 0 and result.source.arrived == 0
+  claim result.source.arrivals == scenario.arrivals
   claim result.stations.size == scenario.stages.size
   claim every at, stage in scenario.stages { result.stations[at].queue.stage == stage }
 
@@ -53,6 +58,7 @@ spec fn held_from(stations: [Station], first: Int) -> Int {
 
 pub fn Simulation.advance(edit self) {
   claim @step == old @step + 1 and @stations.size == old @stations.size
+  claim @source.arrivals == old @source.arrivals
   claim every at, before in old @stations {
     @stations[at].queue.stage == before.queue.stage
       and follows_watermarks(before.queue, @stations[at].queue)

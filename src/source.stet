@@ -3,14 +3,32 @@
 import ./scenario { units_per_item, Arrivals, Burst }
 
 pub type Source {
-  arrivals: Arrivals,
-  due_units: Int = 0,  // All that has fallen due, including any fraction of the next item.
+  pub readonly arrivals: Arrivals,
+  pub readonly due_units: Int = 0,  // All that has fallen due, with any fraction of the next item.
   pub readonly arrived: Int = 0,
 }
   claim 0 <= @arrived * units_per_item <= @due_units
 
+// Whether `step` is within the burst, or within one of its repeats.
+pub spec fn covers(burst: Burst, step: Int) -> Bool {
+  any repeats: Int {
+    repeats >= 0 and 0 <= step - (burst.start + repeats * (burst.period else 0)) < burst.length
+  }
+}
+
+// How many thousandths of an item fall due in one step.
+pub spec fn due_in(arrivals: Arrivals, step: Int) -> Int {
+  arrivals.rate.units
+    + arrivals.bursts.sum(burst => if covers(burst, step) { burst.extra_rate.units } else { 0 })
+}
+
+// How many thousandths of an item fall due in steps 1 to `last`.
+pub spec fn due_through(arrivals: Arrivals, last: Int) -> Int {
+  if last <= 0 { 0 } else { due_through(arrivals, last - 1) + due_in(arrivals, last) }
+}
+
 pub fn Source.new(arrivals: Arrivals) -> Source {
-  claim result.arrived == 0
+  claim result.arrivals == arrivals and result.due_units == 0 and result.arrived == 0
 
   Source { arrivals }
 }
@@ -24,7 +42,8 @@ pub fn Source.backlog(self) -> Int {
 
 // Adds what falls due in `step` to the backlog.
 pub fn Source.produce(edit self, step: Int) {
-  claim @arrived == old @arrived
+  claim @arrivals == old @arrivals and @arrived == old @arrived
+  claim @due_units == old @due_units + due_in(@arrivals, step)
 
   bursts =
     @arrivals.bursts.sum(burst => if is_active(burst, step) { burst.extra_rate.units } else { 0 })
@@ -34,12 +53,15 @@ pub fn Source.produce(edit self, step: Int) {
 // Records that the first queue accepted `count` items.
 pub fn Source.release(edit self, count: Int) {
   proved require 0 <= count <= @backlog()
+  claim @arrivals == old @arrivals and @due_units == old @due_units
   claim @arrived == old @arrived + count
 
   @arrived += count
 }
 
 fn is_active(burst: Burst, step: Int) -> Bool {
+  claim result == covers(burst, step)
+
   if step < burst.start { return false }
   elapsed = step - burst.start
   if burst.period is some(period) {
