@@ -19,6 +19,8 @@ pub fn Queue.new(stage: Stage) -> Queue {
   Queue { stage }
 }
 
+pub spec fn Queue.is_full(self) -> Bool { @depth == @stage.capacity }
+
 // Whether one step of a queue paused or resumed its feeder exactly when the watermarks say to.
 pub spec fn follows_watermarks(before: Queue, after: Queue) -> Bool {
   if before.is_feeder_paused {

@@ -6,7 +6,7 @@
 import ./queue { follows_watermarks }
 import ./scenario { Scenario }
 import ./source { due_through, Source }
-import ./station { Station }
+import ./station { keeps_rate, Station }
 
 pub type Simulation {
   pub readonly source: Source,
@@ -56,6 +56,13 @@ spec fn held_from(stations: [Station], first: Int) -> Int {
   }
 }
 
+// How many items have ever left a stage.
+spec fn Simulation.left(self, stage: Int) -> Int { @entered(stage + 1) }
+
+spec fn is_next_full(stations: [Station], stage: Int) -> Bool {
+  0 <= stage < stations.size - 1 and stations[stage + 1].queue.is_full()
+}
+
 pub fn Simulation.advance(edit self) {
   claim @step == old @step + 1 and @stations.size == old @stations.size
   claim @source.arrivals == old @source.arrivals
@@ -74,6 +81,22 @@ pub fn Simulation.advance(edit self) {
     if before.queue.is_feeder_paused { @entered(at) == (old self).entered(at) }
   }
 
+  // Whatever isn't paused does its work. The source only keeps items back from a full queue.
+  claim @source.arrived >= old @source.arrived
+  claim if not (old self).is_source_paused() {
+    @source.backlog() == 0 or @stations[0].queue.is_full()
+  }
+
+  claim every at, before in old @stations {
+    keeps_rate(
+      before,
+      @stations[at],
+      handed_on: @left(at) - (old self).left(at),
+      is_paused: (old self).is_paused(at),
+      is_next_full: is_next_full(@stations, at),
+    )
+  }
+
   @step += 1
   @source.produce(@step)
 
@@ -87,6 +110,25 @@ pub fn Simulation.advance(edit self) {
       if (old @stations)[later].queue.is_feeder_paused {
         held_from(@stations, later) + @finished == (old self).entered(later)
       }
+    }
+
+    invariant every earlier in 0..at { @stations[earlier] == (old @stations)[earlier] }
+    invariant if is_paused {
+      leaving == 0
+    } else {
+      ready = if at == 0 { @source.backlog() } else { @stations[at - 1].ready() }
+      0 <= leaving <= ready
+        and (leaving == ready or at < @stations.size and @stations[at].queue.is_full())
+    }
+
+    invariant every later in at..@stations.size {
+      keeps_rate(
+        (old @stations)[later],
+        @stations[later],
+        handed_on: held_from(@stations, later + 1) + @finished - (old self).left(later),
+        is_paused: (old self).is_paused(later),
+        is_next_full: is_next_full(@stations, later),
+      )
     }
 
     offered = if at == 0 { @source.backlog() } else { @stations[at - 1].ready() }
