@@ -139,3 +139,69 @@ pub fn Simulation.advance(edit self) {
 
   @source.release(leaving)
 }
+
+// Nothing calls the functions below. Each proves, for any state, that some harm can't happen.
+
+// In any stretch of steps, a stage hands on less than one item more than its rate allows. So no
+// idle or paused time is ever made up for.
+pub fn never_outruns_its_rate(start: Simulation, stage: Size, steps: Size) -> ProofOnly<Bool> {
+  require stage < start.stations.size
+  claim result
+
+  spec rate = start.stations[stage].queue.stage.service_rate.units
+  var now = copy start
+  for done in 0..steps {
+    invariant now.stations.size == start.stations.size
+    invariant now.stations[stage].queue.stage == start.stations[stage].queue.stage
+    invariant (now.left(stage) - start.left(stage)) * 1000 + now.stations[stage].progress
+      <= start.stations[stage].progress + rate * done
+
+    now.advance()
+  }
+
+  proof_only((now.left(stage) - start.left(stage)) * 1000 < rate * steps + 1000)
+}
+
+// A stage that has items, isn't down and has an empty queue after it, if any, moves in every step.
+// The last stage that has items is such a one, so no watermarks bring a pipeline to a standstill.
+pub fn never_stands_still(start: Simulation, stage: Size) -> ProofOnly<Bool> {
+  require stage < start.stations.size
+  claim result
+
+  was = start.stations[stage]
+  has_items = was.queue.depth > 0 or was.in_service > 0
+  is_way_clear = stage + 1 == start.stations.size or start.stations[stage + 1].queue.depth == 0
+  if was.queue.stage.service_rate == 0 or not has_items or not is_way_clear {
+    return proof_only(true)
+  }
+
+  var now = copy start
+  now.advance()
+
+  spec handed_on = now.left(stage) - start.left(stage)
+  spec next_is_full = is_next_full(now.stations, stage)
+  prove not start.is_paused(stage)
+  prove keeps_rate(was, now.stations[stage], handed_on, is_paused: false, next_is_full)
+
+  // If the queue after it went from empty to full, then it handed something on.
+  prove if next_is_full { handed_on > 0 } by {
+    spec next = stage + 1
+    spec passed = now.left(next) - start.left(next)
+    prove now.entered(next) == now.stations[next].held() + now.left(next)
+    prove start.entered(next) == start.stations[next].held() + start.left(next)
+    prove keeps_rate(
+      start.stations[next],
+      now.stations[next],
+      passed,
+      start.is_paused(next),
+      is_next_full(now.stations, next),
+    )
+    prove passed + now.stations[next].in_service >= start.stations[next].in_service
+  }
+
+  proof_only(
+    handed_on > 0
+      or now.stations[stage].progress > was.progress
+      or now.stations[stage].in_service > was.in_service,
+  )
+}
