@@ -83,9 +83,16 @@ test "a new pipeline is simulated in the background, and the result is stored" w
   })
 }
 
+fn change_json(stage: Str, high: Int, low: Int) -> Text {
+  json.object().put("stage", stage).put("high_watermark", high).put("low_watermark", low).finish()
+}
+
+fn changes_json(name: Str, changes: [Text]) -> Text {
+  "\{\"name\":{json.quote(name)},\"watermarks\":[{changes.join(",")}]}"
+}
+
 fn run_json(name: Str, stage: Str, high: Int, low: Int) -> Text {
-  change = json.object().put("stage", stage).put("high_watermark", high).put("low_watermark", low)
-  "\{\"name\":{json.quote(name)},\"watermarks\":[{change.finish()}]}"
+  changes_json(name, [change_json(stage, high, low)])
 }
 
 test "other watermarks make another run, and leave the first alone" with scenarios {
@@ -106,6 +113,51 @@ test "other watermarks make another run, and leave the first alone" with scenari
 
     expect ann.delete(path).status() == 204 and ann.get(path).status() == 404
     expect ann.get("/pipelines/{id}").json_at("runs") == "[{baseline}]"
+  })
+}
+
+type Few = Int where 0 <= it <= 3
+data Marks { low: Few, gap: Few }
+
+// What one run asks for, for each stage of `slow_sink`.
+data Ask { parse: Marks?, store: Marks?, is_reversed: Bool }
+type Asks = List<Ask> where it.size <= 6
+
+test "each run gets the watermarks that it asked for, or is refused" (asks: Asks) with scenarios {
+  with_server(() => {
+    ann = sign_up("ann")
+    id = ann.post("/pipelines", pipeline_json("ingest")).text_at("id")
+    var accepted: List<Scenario> = [examples.slow_sink()]
+    for ask in asks {
+      var wanted = examples.slow_sink(), changes = List<Text>(), is_valid = true
+      for at, asked in [ask.parse, ask.store] {
+        marks = asked else continue
+        (low, high) = (marks.low + 1, marks.low + 1 + marks.gap)
+        changes.push(change_json(wanted.stages[at].name, high, low))
+        if low < high <= wanted.stages[at].capacity {
+          wanted.stages[at] = Stage {
+            ..wanted.stages[at],
+            high_watermark: high,
+            low_watermark: low,
+          }
+        } else {
+          is_valid = false
+        }
+      }
+
+      if ask.is_reversed { changes.reverse() }
+      reply = ann.post("/pipelines/{id}/runs", changes_json("another", changes))
+      expect reply.status() == if is_valid { 201 } else { 400 }
+      if is_valid { accepted.push(wanted) }
+    }
+
+    shown = when_finished(ann, id)
+    expect shown.json_at("scenario") == json.encode(examples.slow_sink())
+    expect shown.int_at("runs.size") == accepted.size
+    for at, scenario in accepted {
+      expect shown.json_at("runs.{at}.scenario") == json.encode(scenario)
+      expect shown.json_at("runs.{at}.summary") == summary_json(scenario)
+    }
   })
 }
 
