@@ -3,6 +3,7 @@
 import json { Json }
 import ./scenario { Scenario }
 import ./simulation { Simulation }
+import ./source { due_through }
 
 // A chart has a point for each step, or in a longer run for each of this many spans of steps.
 pub const max_chart_points = 200
@@ -32,23 +33,70 @@ pub data DepthRange { least: Int, most: Int }
 // `charts` has one for each stage's queue.
 pub data Report { summary: Summary, charts: List<List<DepthRange>> }
 
+// Whether it has a summary and a chart for each of the scenario's stages, in their order.
+pub fn Report.fits(self, scenario: Scenario) -> Bool {
+  @summary.stages.size == scenario.stages.size
+    and @charts.size == scenario.stages.size
+    and every at, stage in scenario.stages {
+      @summary.stages[at].name == stage.name and not @charts[at].is_empty()
+    }
+}
+
 pub fn simulate_to_end(scenario: Scenario) -> Report {
+  claim result.fits(scenario)
+
+  // What the summary tells its reader keeps the simulator's rules.
+  claim every at, stage in scenario.stages {
+    result.summary.stages[at].peak_depth <= stage.capacity
+  }
+
+  claim result.summary.arrived
+    == result.summary.stages.sum(stage => stage.final_depth + stage.final_in_service)
+      + result.summary.finished
+  claim result.summary.source.final_backlog + result.summary.arrived
+    == due_through(scenario.arrivals, scenario.steps) / 1000
+
   var simulation = Simulation(scenario)
   var source = PauseCounter {}, peak_backlog = 0
   var tallies = scenario.stages.map(_ => StageTally {})
   points = min(scenario.steps, max_chart_points)
   for steps_done in 0..scenario.steps {
+    invariant simulation.step == steps_done and simulation.source.arrivals == scenario.arrivals
+    invariant simulation.stations.size == scenario.stages.size
+      and tallies.size == scenario.stages.size
+    invariant every at, stage in scenario.stages { simulation.stations[at].queue.stage == stage }
+    invariant every at, stage in scenario.stages {
+      tallies[at].peak_depth <= stage.capacity
+        and (steps_done == 0 or not tallies[at].chart.is_empty())
+    }
+
     simulation.advance()
     source.record(simulation.is_source_paused())
     peak_backlog = max(peak_backlog, simulation.source.backlog())
     point = steps_done * points / scenario.steps
     for at, station in simulation.stations {
+      invariant tallies.size == scenario.stages.size
+      invariant every other, stage in scenario.stages {
+        tallies[other].peak_depth <= stage.capacity
+      }
+
+      invariant every done in 0..at { not tallies[done].chart.is_empty() }
+
       tallies[at].record(point, station.queue.depth, simulation.is_paused(at))
     }
   }
 
   var stages = List<StageSummary>()
   for at, station in simulation.stations {
+    invariant stages.size == at
+    invariant every done in 0..at {
+      stages[done].name == scenario.stages[done].name
+        and stages[done].peak_depth == tallies[done].peak_depth
+    }
+
+    invariant stages.sum(stage => stage.final_depth + stage.final_in_service)
+      == simulation.stations[..at].sum(done => done.held())
+
     tally = tallies[at]
     stages.push(StageSummary {
       name: station.queue.stage.name,
