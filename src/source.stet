@@ -10,14 +10,18 @@ pub type Source {
   claim 0 <= @arrived * units_per_item <= @due_units
 
 // Whether `step` is within the burst, or within one of its repeats.
-pub spec fn covers(burst: Burst, step: Int) -> Bool {
-  any repeats: Int {
-    repeats >= 0 and 0 <= step - (burst.start + repeats * (burst.period else 0)) < burst.length
-  }
+spec fn covers(burst: Burst, step: Int) -> Bool {
+  any repeat: Int { is_in_repeat(burst, repeat, step) }
+}
+
+// Repeat 0 is the burst itself.
+spec fn is_in_repeat(burst: Burst, repeat: Int, step: Int) -> Bool {
+  start = burst.start + repeat * (burst.period else 0)
+  repeat >= 0 and start <= step < start + burst.length
 }
 
 // How many thousandths of an item fall due in one step.
-pub spec fn due_in(arrivals: Arrivals, step: Int) -> Int {
+spec fn due_in(arrivals: Arrivals, step: Int) -> Int {
   arrivals.rate.units
     + arrivals.bursts.sum(burst => if covers(burst, step) { burst.extra_rate.units } else { 0 })
 }
@@ -65,8 +69,11 @@ fn is_active(burst: Burst, step: Int) -> Bool {
   if step < burst.start { return false }
   elapsed = step - burst.start
   if burst.period is some(period) {
+    prove elapsed % period == step - (burst.start + elapsed / period * period)
+    prove if elapsed % period < burst.length { is_in_repeat(burst, elapsed / period, step) }
     elapsed % period < burst.length
   } else {
+    prove if elapsed < burst.length { is_in_repeat(burst, 0, step) }
     elapsed < burst.length
   }
 }

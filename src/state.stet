@@ -119,6 +119,40 @@ pub State is saved_state.Stored {
       tx.keeps_rule("a run changes only by getting its report, once", results_are_final)
     proved require kept_results_are_final
 
+    // The comparison page relies on the next three. Only a new run has to be compared with its
+    // pipeline, since neither of their scenarios changes afterward.
+    pipelines_are_fixed = pipelines.all_changes(before.pipelines, (_, old_row, new_row) => {
+      (some(was), some(now)) = (old_row, new_row) else return true
+      viewer.read(was) is some(old_pipeline)
+        and viewer.read(now) is some(pipeline)
+        and pipeline.scenario == old_pipeline.scenario
+    })
+
+    kept_pipelines_are_fixed =
+      tx.keeps_rule("a pipeline's scenario never changes", pipelines_are_fixed)
+    proved require kept_pipelines_are_fixed
+
+    runs_match = runs.all_changes(before.runs, ((owner, id, _), old_row, new_row) => {
+      (none, some(added)) = (old_row, new_row) else return true
+      pipelines.get((owner, id)) is some(stored)
+        and viewer.read(stored) is some(pipeline)
+        and viewer.read(added) is some(run)
+        and run.scenario.is_comparable_to(pipeline.scenario)
+    })
+
+    kept_runs_match =
+      tx.keeps_rule("a run differs from its pipeline only in its watermarks", runs_match)
+    proved require kept_runs_match
+
+    reports_fit = runs.all_changes(before.runs, (_, _, new_row) => {
+      now = new_row else return true
+      run = viewer.read(now) else return false
+      found = run.report else return true
+      found.fits(run.scenario)
+    })
+
+    tx.guard_rule("a report has a summary and a chart for each of its run's stages", reports_fit)
+
     tx.guard_rule(
       "a member's pipelines are within the quota",
       pipelines.count_under(tx.user_id) <= max_pipelines,

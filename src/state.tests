@@ -2,10 +2,11 @@
 // would notice if a rule were weakened or removed.
 import ./examples
 import ./report
+import ./scenario { Stage }
 
-// Returns whether the rules let `user_id` make this edit, when Ann has pipeline 0, which has a
-// waiting run and a finished one.
-fn is_allowed(user_id: Str, make_edit: fn(edit State)) -> Bool {
+// Returns the first rule that stops `user_id` from making this edit, when Ann has pipeline 0, which
+// has a waiting run and a finished one. Tests name the rule, since another could hide its loss.
+fn verdict(user_id: Str, make_edit: fn(edit State)) -> Text {
   var before = State {}
   add_pipeline(edit before, "ann", 0)
   add_run(edit before, ("ann", "0", "waiting"), waiting_run())
@@ -13,7 +14,11 @@ fn is_allowed(user_id: Str, make_edit: fn(edit State)) -> Bool {
   var after = copy before, tx = saved_state.fake_tx(user_id, Moment.epoch())
   make_edit(edit after)
   saved_state.run_rules(before, after, edit tx)
-  tx.broken_rule is none
+  tx.broken_rule.map(broken => broken.text()) else "allowed"
+}
+
+fn is_allowed(user_id: Str, make_edit: fn(edit State)) -> Bool {
+  verdict(user_id, make_edit) == "allowed"
 }
 
 fn pipeline_of(owner: Str) -> Private<Pipeline> {
@@ -38,26 +43,30 @@ fn remove_everything(edit state: State) {
 }
 
 test "a member can change only their own pipelines" {
+  rule = "a member can change only their own pipelines"
   expect is_allowed("ann", remove_everything)
-  expect not is_allowed("bo", remove_everything)
-  expect not is_allowed("bo", state => add_pipeline(edit state, "ann", 1))
-  expect not is_allowed("bo", state => state.pipelines.insert(("bo", "1"), pipeline_of("ann")))
+  expect verdict("bo", remove_everything) == rule
+  expect verdict("bo", state => add_pipeline(edit state, "ann", 1)) == rule
+  expect verdict("bo", state => state.pipelines.insert(("bo", "1"), pipeline_of("ann"))) == rule
 }
 
 test "a member can change only their own runs" {
+  rule = "a member can change only their own runs"
   expect is_allowed("ann", state => state.runs.remove(("ann", "0", "waiting")))
-  expect not is_allowed("bo", state => state.runs.remove(("ann", "0", "waiting")))
+  expect verdict("bo", state => state.runs.remove(("ann", "0", "waiting"))) == rule
   for_bo = Private("bo", waiting_run())
-  expect not is_allowed("ann", state => state.runs.insert(("ann", "0", "new"), for_bo))
+  expect verdict("ann", state => state.runs.insert(("ann", "0", "new"), for_bo)) == rule
 }
 
 test "each run belongs to a pipeline" {
+  rule = "each run belongs to a pipeline"
   expect is_allowed("ann", state => add_run(edit state, ("ann", "0", "new"), waiting_run()))
-  expect not is_allowed("ann", state => add_run(edit state, ("ann", "1", "new"), waiting_run()))
-  expect not is_allowed("ann", state => state.pipelines.remove(("ann", "0")))
+  expect verdict("ann", state => add_run(edit state, ("ann", "1", "new"), waiting_run())) == rule
+  expect verdict("ann", state => state.pipelines.remove(("ann", "0"))) == rule
 }
 
 test "a run changes only by getting its report, once" {
+  rule = "a run changes only by getting its report, once"
   var other_result = finished_run(), other_scenario = finished_run()
   if edit other_result.report is some(found) { found.summary.finished -= 1 }
   other_scenario.scenario.steps = 7
@@ -68,7 +77,69 @@ test "a run changes only by getting its report, once" {
     ("finished", other_result),
     ("finished", waiting_run()),
   ] {
-    expect not is_allowed("ann", state => add_run(edit state, ("ann", "0", id), run))
+    expect verdict("ann", state => add_run(edit state, ("ann", "0", id), run)) == rule
+  }
+}
+
+// Scenarios that each differ from the pipeline's in one way other than their watermarks.
+fn other_scenarios() -> List<Scenario> {
+  var others = List.filled(8, examples.slow_sink())
+  others[0].steps = 7
+  others[1].arrivals.rate = 1
+  others[2].stages = [others[2].stages[0]]
+  others[3].stages = others[3].stages + [Stage { ..others[3].stages[0], name: "extra" }]
+  others[4].stages = others[4].stages.reversed()
+  others[5].stages[1] = Stage { ..others[5].stages[1], name: "renamed" }
+  others[6].stages[1] = Stage { ..others[6].stages[1], service_rate: 1.001 }
+  others[7].stages[1] = Stage { ..others[7].stages[1], capacity: 5 }
+  others
+}
+
+fn with_other_watermarks() -> Scenario {
+  var scenario = examples.slow_sink()
+  scenario.stages[1] = Stage { ..scenario.stages[1], high_watermark: 2, low_watermark: 1 }
+  scenario
+}
+
+fn save_pipeline(name: Name, scenario: Scenario) -> Text {
+  row = Private("ann", Pipeline { name, scenario })
+  verdict("ann", state => state.pipelines.put(("ann", "0"), row))
+}
+
+fn save_run(id: Str, run: Run) -> Text {
+  verdict("ann", state => add_run(edit state, ("ann", "0", id), run))
+}
+
+test "a pipeline's scenario never changes" {
+  rule = "a pipeline's scenario never changes"
+  expect save_pipeline("renamed", examples.slow_sink()) == "allowed"
+  expect save_pipeline("ingest", with_other_watermarks()) == rule
+  for other in other_scenarios() { expect save_pipeline("ingest", other) == rule }
+}
+
+test "a run differs from its pipeline only in its watermarks" {
+  rule = "a run differs from its pipeline only in its watermarks"
+  expect save_run("new", Run { name: "tight", scenario: with_other_watermarks() }) == "allowed"
+  for other in other_scenarios() {
+    expect save_run("new", Run { name: "other", scenario: other }) == rule
+  }
+}
+
+test "a report has a summary and a chart for each of its run's stages" {
+  rule = "a report has a summary and a chart for each of its run's stages"
+  good = report.simulate_to_end(examples.slow_sink())
+  var bad = List.filled(6, good)
+  _ = bad[0].summary.stages.pop()
+  bad[1].summary.stages.push(good.summary.stages[0])
+  bad[2].summary.stages.reverse()
+  _ = bad[3].charts.pop()
+  bad[4].charts.push(good.charts[0])
+  bad[5].charts[1].clear()
+
+  id = each("waiting", "new")
+  expect save_run(id, Run { ..waiting_run(), report: good }) == "allowed"
+  for found in bad {
+    expect save_run(id, Run { ..waiting_run(), report: found }) == rule
   }
 }
 
