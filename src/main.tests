@@ -11,6 +11,7 @@ import server/two_worlds
 import ./examples
 import ./report
 import ./scenario { Scenario, Stage }
+import ./sheet { sheet_text }
 
 fn with_server(scene: fn()) { scenarios.run(main, scene) }
 
@@ -219,6 +220,27 @@ test "a run downloads as a spreadsheet, in which no name runs as a formula" with
     expect lines.size == steps + 1 and lines[0].contains("'=1+1: queue")
     expect lines[4] == "4,2,pauses,14,6,3,pauses,4,1,running,0"
     expect lines[steps] == "{steps},0,running,16,0,0,running,0,0,running,16"
+  })
+}
+
+test "a sheet that's sent in batches carries a busy pipeline across each seam" with scenarios {
+  var busy = Scenario { ..examples.slow_sink(), steps: each(5001, 10_000, 10_001) }
+  busy.arrivals.rate = 2.003
+  busy.stages[1] = Stage { ..busy.stages[1], service_rate: 0.317 }
+
+  with_server(() => {
+    ann = sign_up("ann")
+    described = json.object().put("name", "busy").put("scenario", busy).finish()
+    id = ann.post("/pipelines", described).text_at("id")
+    run = when_finished(ann, id)
+    body = ann.get("/pipelines/{id}/runs/{run.text_at("runs.0.id")}/sheet.csv").body
+    expect body == "\u{feff}{sheet_text(busy).replace("\n", "\r\n")}"
+
+    // A batch has 5,000 rows, and the first of each has to know that the source was paused.
+    lines = body.lines()
+    for step in 5001..=busy.steps by 5000 { expect lines[step].split(',').get(2) == some("paused") }
+
+    expect lines[busy.steps].ends_with(",{run.int_at("runs.0.summary.finished")}")
   })
 }
 

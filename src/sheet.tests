@@ -52,6 +52,8 @@ fn Columns.pauses(self, title: Str) -> Pauses {
 test "a reader of the sheet sees every rule kept" (sketch: Sketch) {
   scenario = sketch.scenario(steps: 60, scale: each(1, largest_scale))
   columns = columns_of(scenario)
+  expect columns.numbers("step") == List.filled_by(60, row => row + 1)
+
   var accounted_for = columns.numbers("finished"), feeder = "source state"
   for stage in scenario.stages {
     in_service = columns.numbers("{stage.name}: in service")
@@ -59,11 +61,12 @@ test "a reader of the sheet sees every rule kept" (sketch: Sketch) {
     for row, depth in columns.numbers("{stage.name}: queue") {
       accounted_for[row] += depth + in_service[row]
       expect 0 <= depth <= stage.capacity
+      was_paused = row > 0 and states[row - 1] is "pauses" | "paused"
       expect match states[row] {
-        "running" => depth < stage.high_watermark
-        "pauses" => depth >= stage.high_watermark
-        "paused" => depth >= stage.low_watermark
-        "resumes" => depth < stage.low_watermark
+        "running" => not was_paused and depth < stage.high_watermark
+        "pauses" => not was_paused and depth >= stage.high_watermark
+        "paused" => was_paused and depth >= stage.low_watermark
+        "resumes" => was_paused and depth < stage.low_watermark
         else => false
       }
     }
@@ -73,6 +76,28 @@ test "a reader of the sheet sees every rule kept" (sketch: Sketch) {
 
   expect columns.words(feeder).all(state => state == "running")
   expect accounted_for == columns.numbers("arrived")
+}
+
+test "a reader of the sheet sees that nothing gets past what's paused" (sketch: Sketch) {
+  scenario = sketch.scenario(steps: 60, scale: each(1, largest_scale))
+  columns = columns_of(scenario)
+
+  // In each row, how many items have got past the feeder.
+  var passed = columns.numbers("arrived"), feeder = "source state"
+  for stage in scenario.stages {
+    states = columns.words(feeder)
+    for row in 1..passed.size {
+      expect passed[row] >= passed[row - 1]
+      if states[row - 1] is "pauses" | "paused" { expect passed[row] == passed[row - 1] }
+    }
+
+    in_service = columns.numbers("{stage.name}: in service")
+    for row, depth in columns.numbers("{stage.name}: queue") {
+      passed[row] -= depth + in_service[row]
+    }
+
+    feeder = "{stage.name}: state"
+  }
 }
 
 test "the sheet and the summary show the same run" (sketch: Sketch) {
@@ -89,5 +114,16 @@ test "the sheet and the summary show the same run" (sketch: Sketch) {
     expect depths.sum() * 100 == stage.mean_depth.units * 50
     expect columns.numbers("{stage.name}: in service").last() == some(stage.final_in_service)
     expect columns.pauses("{stage.name}: state") == stage.pauses
+  }
+}
+
+test "the sheet and the charts show the same run" (sketch: Sketch) {
+  steps_per_point = each(1, 3)
+  scenario = sketch.scenario(steps: 200 * steps_per_point)
+  (columns, charts) = (columns_of(scenario), report.simulate_to_end(scenario).charts)
+  for at, stage in scenario.stages {
+    depths = columns.numbers("{stage.name}: queue")
+    spans = depths.chunks(steps_per_point).map(span => (span.min(), span.max()))
+    expect charts[at].map(range => (some(range.least), some(range.most))) == spans
   }
 }
