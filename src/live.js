@@ -12,7 +12,7 @@ async function refresh() {
     const fresh = new DOMParser().parseFromString(await response.text(), "text/html");
     if (mine !== latest) return; // Replies can arrive out of order.
     document.querySelector("main").replaceWith(fresh.querySelector("main"));
-    staleNote.hidden = true;
+    staleNote.hidden = events.readyState === EventSource.OPEN; // The events may have stopped.
   } catch {
     if (mine === latest) staleNote.hidden = false;
   }

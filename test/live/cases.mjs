@@ -1,0 +1,118 @@
+// What someone sees who leaves a comparison page open. ../live.sh runs this.
+import assert from "node:assert/strict";
+import { test } from "node:test";
+import { eventually, openTab } from "./tab.mjs";
+
+const server = process.env.URL;
+await eventually(() => fetch(`${server}/healthz`).then((reply) => reply.ok, () => false));
+
+async function send(method, path, json, cookie = "") {
+  const headers = { cookie, "content-type": "application/json" };
+  const reply = await fetch(server + path, { method, headers, body: JSON.stringify(json) });
+  assert.ok(reply.ok, `${method} ${path} got ${reply.status}`);
+  return reply;
+}
+
+const joined = await send("POST", "/join", { name: "ann", password: "a long password" });
+const cookie = joined.headers.get("set-cookie").split(";")[0];
+const call = (method, path, json) => send(method, path, json, cookie);
+
+const stage = { name: "a", service_rate: 1, capacity: 4, high_watermark: 4, low_watermark: 2 };
+const scenario = { steps: 40, arrivals: { rate: 2 }, stages: [stage] };
+
+// Adds a run, waits for it to finish, and returns its path.
+async function addRun(pipeline, name) {
+  const { id } = await (await call("POST", `${pipeline}/runs`, { name, watermarks: [] })).json();
+  await whenFinished(pipeline);
+  return `${pipeline}/runs/${id}`;
+}
+
+function whenFinished(pipeline) {
+  return eventually(async () => !(await (await call("GET", pipeline)).text()).includes('"waiting"'));
+}
+
+// Each case gets a tab that's up to date, on a pipeline with three finished runs. Deleting a run is
+// a single change, and so makes the script fetch exactly once.
+function withTab(title, steps) {
+  test(title, async () => {
+    const { id } = await (await call("POST", "/pipelines", { name: "ingest", scenario })).json();
+    const pipeline = `/pipelines/${id}`;
+    const runs = [await addRun(pipeline, "tight"), await addRun(pipeline, "loose")];
+    const tab = await openTab(`${server}${pipeline}/comparison`, cookie);
+    const deleteRun = async () => {
+      await call("DELETE", runs.shift());
+      return tab.nextFetch();
+    };
+
+    try {
+      await (await tab.nextFetch()).answer();
+      assert.deepEqual(shown(tab), ["baseline", "loose", "tight"]);
+      assert.ok(!tab.saysItIsStale());
+      await steps({ tab, pipeline, deleteRun });
+    } finally {
+      tab.events.cut();
+    }
+  });
+}
+
+// The names of the runs that have a chart, sorted.
+function shown(tab) {
+  return [...tab.content().matchAll(/<figure><b>(.*?)<\/b>/g)].map(([, name]) => name).sort();
+}
+
+withTab("a run's chart appears once it has finished", async ({ tab, pipeline }) => {
+  await addRun(pipeline, "another");
+  while (!shown(tab).includes("another")) await (await tab.nextFetch()).answer();
+  assert.ok(!tab.content().includes("Simulating") && !tab.saysItIsStale());
+});
+
+withTab("a late reply or failure doesn't replace a newer page", async ({ tab, deleteRun }) => {
+  tab.events.dispatchEvent(new Event("changed"));
+  const [oldest, older, newest] = [await tab.nextFetch(), await deleteRun(), await deleteRun()];
+  await newest.answer();
+  await older.answer();
+  await oldest.fail();
+  assert.deepEqual(shown(tab), ["baseline"]);
+  assert.ok(!tab.saysItIsStale());
+});
+
+for (const [what, spoil] of [
+  ["fails", (fetch) => fetch.fail()],
+  ["is refused", (fetch) => fetch.answer(503)],
+]) {
+  withTab(`if a fetch ${what}, the page says so until one works`, async ({ tab, deleteRun }) => {
+    await spoil(await deleteRun());
+    assert.deepEqual(shown(tab), ["baseline", "loose", "tight"]);
+    assert.ok(tab.saysItIsStale());
+
+    await (await deleteRun()).answer();
+    assert.deepEqual(shown(tab), ["baseline"]);
+    assert.ok(!tab.saysItIsStale());
+  });
+}
+
+withTab("a page catches up on what it missed while it was cut off", async ({ tab, pipeline }) => {
+  tab.events.cut();
+  await eventually(tab.saysItIsStale);
+  await addRun(pipeline, "missed");
+
+  tab.events.connect();
+  await (await tab.nextFetch()).answer();
+  assert.deepEqual(shown(tab), ["baseline", "loose", "missed", "tight"]);
+  assert.ok(!tab.saysItIsStale());
+});
+
+withTab("a reply after the events stop leaves the warning up", async ({ tab, deleteRun }) => {
+  const slow = await deleteRun();
+  tab.events.cut();
+  await eventually(tab.saysItIsStale);
+
+  await slow.answer();
+  assert.deepEqual(shown(tab), ["baseline", "loose"]);
+  assert.ok(tab.saysItIsStale());
+});
+
+withTab("a deleted pipeline's page says that it has stopped", async ({ tab, pipeline }) => {
+  await call("DELETE", pipeline);
+  await eventually(tab.saysItIsStale);
+});
