@@ -71,3 +71,40 @@ pub fn waiting_run(state: State, viewer: Viewer, key: RunKey) -> Run? {
   found = try viewer.read(stored)
   if found.report is none { found } else { none }
 }
+
+type Outcome<T> = found(T) | refused(error.Error)
+
+fn outcome<T>(look_up: fn() -> T fails error.Error) -> Outcome<T> {
+  :found(look_up() catch refusal { return :refused(refusal) })
+}
+
+// Nothing calls this. It proves that adding, changing or deleting someone else's pipeline or run
+// makes no difference to what a viewer gets for any id, or to how they're refused.
+pub fn others_rows_change_no_lookup(
+  edit state: State,
+  viewer: Viewer,
+  asked: (Text, Text),
+  other: RunKey,
+  other_pipeline: Private<Pipeline>?,
+  other_run: Private<Run>?,
+) -> ProofOnly<Bool> fails nothing {
+  claim result
+
+  if other.0 == viewer.reader.owner { return proof_only(true) }
+  pipeline_before = outcome(() => pipeline(state, viewer, asked.0))
+  run_before = outcome(() => run(state, viewer, asked.0, asked.1))
+
+  match other_pipeline {
+    some(row) => state.pipelines.put((other.0, other.1), row)
+    none => state.pipelines.remove((other.0, other.1))
+  }
+
+  match other_run {
+    some(row) => state.runs.put(other, row)
+    none => state.runs.remove(other)
+  }
+
+  pipeline_after = outcome(() => pipeline(state, viewer, asked.0))
+  run_after = outcome(() => run(state, viewer, asked.0, asked.1))
+  proof_only(identical(pipeline_before, pipeline_after) and identical(run_before, run_after))
+}

@@ -437,6 +437,18 @@ test "nobody else can tell that Ann has a pipeline" with scenarios {
   })
 }
 
+test "nobody else can tell that Ann has added a run to a pipeline" with scenarios {
+  two_worlds.run(with_server, worlds => {
+    (ann, bo) = (set_up_customer("ann").people[0], set_up_customer("bo").people[0])
+    id = ann.get("/pipelines").text_at("pipelines.0.id")
+    _ = worlds.secretly(
+      owner: ann,
+      outsiders: [bo, anonymous()],
+      () => ann.post("/pipelines/{id}/runs", run_json("secret", "store", 3, 1)),
+    )
+  })
+}
+
 test "an old session needs the password to delete the account" with scenarios {
   with_server(() => {
     ann = sign_up("ann")
