@@ -117,6 +117,8 @@ test "other watermarks make another run, and leave the first alone" with scenari
   })
 }
 
+fn downloaded(scenario: Scenario) -> Text { "\u{feff}{sheet_text(scenario).replace("\n", "\r\n")}" }
+
 type Few = Int where 0 <= it <= 3
 data Marks { low: Few, gap: Few }
 
@@ -158,6 +160,8 @@ test "each run gets the watermarks that it asked for, or is refused" (asks: Asks
     for at, scenario in accepted {
       expect shown.json_at("runs.{at}.scenario") == json.encode(scenario)
       expect shown.json_at("runs.{at}.summary") == summary_json(scenario)
+      sheet = ann.get("/pipelines/{id}/runs/{shown.text_at("runs.{at}.id")}/sheet.csv")
+      expect sheet.body == downloaded(scenario)
     }
   })
 }
@@ -234,7 +238,7 @@ test "a sheet that's sent in batches carries a busy pipeline across each seam" w
     id = ann.post("/pipelines", described).text_at("id")
     run = when_finished(ann, id)
     body = ann.get("/pipelines/{id}/runs/{run.text_at("runs.0.id")}/sheet.csv").body
-    expect body == "\u{feff}{sheet_text(busy).replace("\n", "\r\n")}"
+    expect body == downloaded(busy)
 
     // A batch has 5,000 rows, and the first of each has to know that the source was paused.
     lines = body.lines()
@@ -371,6 +375,30 @@ test "a run that was waiting at a power loss is finished after the restart" with
   })
 }
 
+test "a result that couldn't be saved is made again, with no restart" with scenarios {
+  with_server(() => {
+    ann = sign_up("ann")
+    set_disk_fault(:slow(2s))
+
+    // The pipeline has been written when the disk fills up, and its result hasn't.
+    (created, _) = tasks.all(
+      () => add_pipeline(ann, 0),
+      () => {
+        wait(1s)
+        set_disk_fault(:full)
+      },
+    )
+
+    id = created.text_at("id")
+    wait(2m)
+    expect ann.get("/pipelines/{id}").text_at("runs.0.status") == "waiting"
+
+    set_disk_fault(:ok)
+    finished = when_finished(ann, id, limit: 1m)
+    expect finished.json_at("runs.0.summary") == summary_json(examples.slow_sink())
+  })
+}
+
 test "a run that's deleted while it's simulated stays deleted" with scenarios {
   with_server(() => {
     ann = sign_up("ann")
@@ -405,6 +433,36 @@ test "a bad scenario is refused, with the reason" with scenarios {
     }
 
     expect scenarios.stored_rows("pipelines").is_empty()
+  })
+}
+
+// A valid pipeline, unless one of these numbers is past its limit.
+fn sized_json(stages: Int, bursts: Int, rate: Str, capacity: Int, name_size: Int) -> Text {
+  stage = `"service_rate":1,"high_watermark":2,"low_watermark":1`
+  all_stages = List.filled_by(stages, i => "\{\"name\":\"{i}\",\"capacity\":{capacity},{stage}}")
+  all_bursts = List.filled(bursts, `{"start":1,"length":1,"extra_rate":1}`)
+  arrivals = "\{\"rate\":{rate},\"bursts\":[{all_bursts.join(",")}]}"
+  scenario = "\{\"steps\":1,\"arrivals\":{arrivals},\"stages\":[{all_stages.join(",")}]}"
+  "\{\"name\":\"{"é".repeat(name_size)}\",\"scenario\":{scenario}}"
+}
+
+test "a scenario is accepted at each limit, and refused just past it" with scenarios {
+  with_server(() => {
+    ann = sign_up("ann")
+    for (stages, bursts, rate, capacity, name_size, status) in [
+      (20, 100, "1000000", 1_000_000_000, 80, 201),
+      (1, 0, "0", 2, 1, 201),
+      (21, 0, "0", 2, 1, 400),
+      (0, 0, "0", 2, 1, 400),
+      (1, 101, "0", 2, 1, 400),
+      (1, 0, "1000000.001", 2, 1, 400),
+      (1, 0, "0", 1_000_000_001, 1, 400),
+      (1, 0, "0", 2, 81, 400),
+      (1, 0, "0", 2, 0, 400),
+    ] {
+      described = sized_json(stages, bursts, rate, capacity, name_size)
+      expect ann.post("/pipelines", described).status() == status
+    }
   })
 }
 
@@ -455,5 +513,18 @@ test "an old session needs the password to delete the account" with scenarios {
     wait(day)
     expect ann.delete("/me").status() == 403
     expect ann.call("DELETE", "/me", `{"password":"ann password"}`).status() == 204
+  })
+}
+
+test "deleting an account deletes its pipelines and runs, and nobody else's" with scenarios {
+  with_server(() => {
+    (ann, bo) = (set_up_customer("ann").people[0], set_up_customer("bo").people[0])
+    id = bo.get("/pipelines").text_at("pipelines.0.id")
+    before = when_finished(bo, id).body
+
+    expect ann.delete("/me").status() == 204
+    expect becomes_true(1m, () => scenarios.stored_rows("pipelines").size == 1)
+    expect scenarios.stored_rows("runs").size == 2
+    expect bo.get("/pipelines/{id}").body == before
   })
 }
