@@ -29,3 +29,34 @@ test "a queue is shown with the pauses that it caused" {
   expect second.contains("Peak 4, mean 2.30.")
     and second.contains("Paused parse 2 times, for 5 steps.")
 }
+
+// The values of one attribute, each time that it comes after `prefix`.
+fn values_after(text: Str, prefix: Str) -> List<Text> {
+  text.split_text(prefix).list()[1..].map(rest => copy rest.cut('"').0)
+}
+
+const high_line = `class="high" x1="0" x2="400" y1="`
+const low_line = `class="low" x1="0" x2="400" y1="`
+
+// A chart is 120 high, with 0 at the bottom. These go up to each queue's peak, which is 6 or 4.
+test "each chart shows its own queue's depths and watermarks" {
+  text = rendered()
+  [parse, store] = values_after(text, `points="`) else panic("there aren't two charts")
+  expect parse.starts_with("40,40 80,20 120,80 160,0 200,0 240,0 280,0 320,60 360,100 400,60 ")
+  expect store.starts_with("40,120 80,120 120,30 160,0 200,30 240,60 280,90 320,30 360,0 400,30 ")
+  expect values_after(text, high_line) == ["20", "0"]
+  expect values_after(text, low_line) == ["60", "60"]
+}
+
+test "the runs of one queue share a scale, and each has its own watermarks" {
+  loose = Scenario { ..examples.slow_sink(), steps: 10 }
+  var tight = copy loose
+  tight.stages[1] = Stage { ..tight.stages[1], high_watermark: 2, low_watermark: 1 }
+  runs: List<(Text, Run)> = [tight, loose].map(scenario => {
+    ("id", Run { name: "run", scenario, report: report.simulate_to_end(scenario) })
+  })
+
+  text = queue_section(1, tight.stages[1], runs).into_text()
+  expect values_after(text, high_line) == ["60", "0"]
+  expect values_after(text, low_line) == ["90", "60"]
+}

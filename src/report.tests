@@ -34,6 +34,13 @@ test "a summary has the peaks, means and pauses" {
   expect report.charts[1].map(range => range.most) == [0, 0, 3, 4, 3, 2, 1, 3, 4, 3]
 }
 
+// The first queue's depths begin 4, 5, 2, 6, 6, 6.
+test "a mean is rounded to the nearest hundredth" {
+  (steps, mean) = each((3, "3.67"), (6, "4.83"))
+  summary = simulate_to_end(Scenario { ..examples.slow_sink(), steps }).summary
+  expect summary.stages[0].mean_depth.text() == mean
+}
+
 test "a long run's chart keeps both extremes of each span" {
   chart = simulate_to_end(Scenario { ..examples.slow_sink(), steps: 1000 }).charts[1]
   expect chart[0] == DepthRange { least: 0, most: 4 }
