@@ -61,10 +61,6 @@ pub fn simulate_to_end(scenario: Scenario) -> Report {
   var tallies = scenario.stages.map(_ => StageTally {})
   points = min(scenario.steps, max_chart_points)
   for steps_done in 0..scenario.steps {
-    invariant simulation.step == steps_done and simulation.source.arrivals == scenario.arrivals
-    invariant simulation.stations.size == scenario.stages.size
-      and tallies.size == scenario.stages.size
-    invariant every at, stage in scenario.stages { simulation.stations[at].queue.stage == stage }
     invariant every at, stage in scenario.stages {
       tallies[at].peak_depth <= stage.capacity
         and (steps_done == 0 or not tallies[at].chart.is_empty())
@@ -75,7 +71,6 @@ pub fn simulate_to_end(scenario: Scenario) -> Report {
     peak_backlog = max(peak_backlog, simulation.source.backlog())
     point = steps_done * points / scenario.steps
     for at, station in simulation.stations {
-      invariant tallies.size == scenario.stages.size
       invariant every other, stage in scenario.stages {
         tallies[other].peak_depth <= stage.capacity
       }

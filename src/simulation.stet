@@ -151,7 +151,6 @@ pub fn never_outruns_its_rate(start: Simulation, stage: Size, steps: Size) -> Pr
   spec rate = start.stations[stage].queue.stage.service_rate.units
   var now = copy start
   for done in 0..steps {
-    invariant now.stations.size == start.stations.size
     invariant now.stations[stage].queue.stage == start.stations[stage].queue.stage
     invariant (now.left(stage) - start.left(stage)) * 1000 + now.stations[stage].progress
       <= start.stations[stage].progress + rate * done
@@ -181,22 +180,11 @@ pub fn never_stands_still(start: Simulation, stage: Size) -> ProofOnly<Bool> {
   spec handed_on = now.left(stage) - start.left(stage)
   spec next_is_full = is_next_full(now.stations, stage)
   prove not start.is_paused(stage)
-  prove keeps_rate(was, now.stations[stage], handed_on, is_paused: false, next_is_full)
 
   // If the queue after it went from empty to full, then it handed something on.
   prove if next_is_full { handed_on > 0 } by {
     spec next = stage + 1
-    spec passed = now.left(next) - start.left(next)
-    prove now.entered(next) == now.stations[next].held() + now.left(next)
     prove start.entered(next) == start.stations[next].held() + start.left(next)
-    prove keeps_rate(
-      start.stations[next],
-      now.stations[next],
-      passed,
-      start.is_paused(next),
-      is_next_full(now.stations, next),
-    )
-    prove passed + now.stations[next].in_service >= start.stations[next].in_service
   }
 
   proof_only(

@@ -69,11 +69,9 @@ fn is_active(burst: Burst, step: Int) -> Bool {
   if step < burst.start { return false }
   elapsed = step - burst.start
   if burst.period is some(period) {
-    prove elapsed % period == step - (burst.start + elapsed / period * period)
     prove if elapsed % period < burst.length { is_in_repeat(burst, elapsed / period, step) }
     elapsed % period < burst.length
   } else {
-    prove if elapsed < burst.length { is_in_repeat(burst, 0, step) }
     elapsed < burst.length
   }
 }

@@ -35,7 +35,6 @@ pub fn apply(scenario: Scenario, changes: [Change]) -> Scenario {
 
   var stages = copy scenario.stages
   for position, change in changes {
-    invariant stages.size == scenario.stages.size
     invariant every at, stage in scenario.stages {
       differs_only_in_watermarks(stage, stages[at])
         and is_as_asked(stage, stages[at], changes[..position])
