@@ -21,8 +21,13 @@
 3. A configuration whose low watermark isn't below its high one is refused.
 4. At every step, each item that has arrived is in a queue, in service or finished.
 5. A run that was accepted gets its result, even after a crash, and that result never changes.
-6. A run's spreadsheet shows the same run as its summary does.
+6. A run's spreadsheet shows the same run as its summary does, however long ago that was stored.
 7. Nobody else can see or change my pipelines and runs.
+8. A stage that isn't paused works at its rate, unless it runs out of items or the next queue fills.
+   It never works faster.
+9. Each item that has fallen due is in the source's backlog or has arrived.
+10. A run is its pipeline's scenario with the watermarks that were asked for, and its report has a
+    summary and a chart for each stage.
 
 ## Other rules
 
@@ -41,3 +46,5 @@
 - A spreadsheet is made by simulating the stored scenario again, so it can be downloaded while the run
   is still waiting. A member downloads one of over 5,000 steps at a time, and a second gets 429.
 - A chart of more than 200 steps shows the least and greatest depth in each 200th of the run.
+- A comparison page says that it has stopped updating while it's cut off from the server's events, or
+  if its latest refresh failed.

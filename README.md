@@ -79,23 +79,47 @@ Proved of the simulator, for every scenario and step:
   exactly when that falls below the low one. While it's paused, it takes and hands on nothing.
 - Nothing is left paused by an empty queue, or running into a full one.
 - Each item that has arrived is in a queue, in service or finished.
+- Items fall due exactly as the rate and the bursts say, and each is in the backlog or has arrived.
+  A source that isn't paused only keeps items back if the first queue is full.
+- A stage that isn't paused does exactly a step's work, or finishes all that it has in service. It
+  only does less if it fills the next queue. It then takes just the items that it needs for the next
+  step, or all that were queued.
+- Over any stretch of steps, a stage hands on less than one item more than its rate allows.
+- A stage that has items and isn't down moves in every step, if it's the last or the next queue is
+  empty. So no watermarks bring a pipeline to a standstill.
+
+These proofs don't say exactly what fraction of its next item a stage has done after it fills the
+next queue, and they don't rule out an overflow, which would panic. Both are tested.
+
+Proved of a run's report:
+- It has a summary and a chart for each stage, and the summaries are in the stages' order.
+- Its totals account for every item that fell due, and no peak is above its queue's capacity. That
+  each figure and chart is the right one is only tested.
 
 Proved of the service, assuming that the library's sign-in and store work:
-- Applying other watermarks leaves the steps, arrivals, service rates and capacities as they were.
-- A change touches only the pipelines and runs of the member that it's made for. No change edits a
-  run's scenario, or a result once it's stored.
+- Applying other watermarks gives each named stage the ones that were asked for, and changes nothing
+  else. It's refused exactly if a stage is unknown or named twice, or a high watermark is above its
+  capacity. That the route passes on what was sent is only tested.
+- A new run differs from its pipeline only in its watermarks. No change edits a pipeline's or a run's
+  scenario, or a result once it's stored.
+- A change touches only the pipelines and runs of the member that it's made for.
+- Looking up a pipeline or a run by its id gives the same row, or the same refusal, whatever other
+  members have stored. The proof doesn't cover lists, or the rest of a reply.
 
 Checked at run time: a low watermark that isn't below its high one is refused as it's read, and a
-stored row is read only for its owner. Each change is checked against the quotas.
+stored row is read only for its owner. Each change is checked against the quotas, for a run without a
+pipeline, and for a report that lacks one of its run's stages.
 
 Only tested:
-- That items arrive and are served at the given rates, against a model that moves one at a time, and
-  that no watermarks jam a pipeline.
-- That a run gets the watermarks that were asked for.
-- The summaries, spreadsheets and pages. Tests check the capacities, the pauses and the count of
-  items in the spreadsheet itself, and compare it with the summary.
-- That an accepted run finishes after a crash or a full disk, and that no reply shows one member's
-  data to another.
+- That the simulator agrees with a model that moves one item at a time, with rates in thousandths and
+  up to 20 stages, and that a burst drains completely if no stage is down.
+- That old runs' spreadsheets stay the same. Four are pinned, from the smallest rates to the largest.
+- The spreadsheets and pages. Tests check the capacities, the order of pauses and resumes and the count
+  of items in the spreadsheet itself, and compare it with the summary and the charts. A long one is
+  checked where its batches meet.
+- That an accepted run finishes after a crash or a full disk, that no reply shows or depends on another
+  member's data, and that deleting an account deletes its rows.
 - That the largest pipeline works, and that one member's long runs don't hold up another's.
-
-The events that update the page are tested, but the script that reacts to them, src/live.js, isn't.
+- That an open comparison page updates itself. test/live.sh runs its script against the built server,
+  with stand-ins for the browser's document and event stream, and is skipped if there's no `nodejs`.
+  No test uses a real browser.
