@@ -375,6 +375,39 @@ test "a run that was waiting at a power loss is finished after the restart" with
   })
 }
 
+// Gives each member a pipeline with this many runs still waiting, and returns the pipelines' ids.
+// It leaves the disk slow, so that saving each result takes a while, as simulating a long run
+// would.
+fn add_waiting_runs(members: [TestClient], counts: [Int]) -> List<Text> {
+  ids = members.map(member => add_pipeline(member, 0).text_at("id"))
+  wait(1s)
+  set_disk_fault(:slow(1s))
+  tasks.each_index(members.size, at => {
+    tasks.each_index(counts[at], _ => {
+      expect members[at].post("/pipelines/{ids[at]}/runs", changes_json("more", [])).status() == 201
+    })
+  })
+
+  ids
+}
+
+fn waiting_count(client: TestClient, id: Str) -> Int {
+  client.get("/pipelines/{id}").body.count(`"waiting"`)
+}
+
+test "after a restart, Bo's run doesn't wait behind all of Ann's" with scenarios {
+  with_server(() => {
+    (ann, bo) = (sign_up("ann"), sign_up("bo"))
+    ids = add_waiting_runs([ann, bo], [12, 1])
+    power_loss()
+    start([])
+    expect waiting_count(bo, ids[1]) == 1
+
+    _ = when_finished(bo, ids[1], limit: 2m)
+    expect waiting_count(ann, ids[0]) >= 10
+  })
+}
+
 test "a result that couldn't be saved is made again, with no restart" with scenarios {
   with_server(() => {
     ann = sign_up("ann")
