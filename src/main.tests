@@ -408,6 +408,51 @@ test "after a restart, Bo's run doesn't wait behind all of Ann's" with scenarios
   })
 }
 
+// How many of each pipeline's runs are waiting, all at one moment.
+fn waiting_counts(ids: [Text]) -> List<Int> {
+  waiting = scenarios.stored_rows("runs").filter(row => not row.value.contains("summary"))
+  ids.map(id => waiting.count(row => row.key.contains(id)))
+}
+
+type Mishap = killed | power_failed | disk_filled
+type Backlog = Int where 2 <= it <= 7
+
+test "however runs come to be left behind, members take turns at them" (
+  backlogs: [Backlog; 3],
+  mishap: Mishap,
+) with scenarios {
+  set_time_limit(2m)
+  with_server(() => {
+    members = [sign_up("ann"), sign_up("bo"), sign_up("cy")]
+    ids = add_waiting_runs(members, backlogs)
+    match mishap {
+      :killed => kill()
+      :power_failed => power_loss()
+      :disk_filled => set_disk_fault(:full)
+    }
+
+    if mishap is :disk_filled {
+      wait(10s)
+      set_disk_fault(:slow(1s))
+    }
+
+    left_behind = waiting_counts(ids)
+    expect left_behind.sum() > 0
+    if mishap is not :disk_filled { start([]) }
+
+    // Nobody gets two results ahead of a member who is still waiting.
+    expect becomes_true(2m, () => {
+      waiting = waiting_counts(ids)
+      finished = List.filled_by(ids.size, at => left_behind[at] - waiting[at])
+      for at, count in waiting {
+        if count > 0 { expect finished.all(other => other <= finished[at] + 1) }
+      }
+
+      waiting.sum() == 0
+    })
+  })
+}
+
 test "a result that couldn't be saved is made again, with no restart" with scenarios {
   with_server(() => {
     ann = sign_up("ann")
