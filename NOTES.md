@@ -28,6 +28,8 @@
 9. Each item that has fallen due is in the source's backlog or has arrived.
 10. A run is its pipeline's scenario with the watermarks that were asked for, and its report has a
     summary and a chart for each stage.
+11. Members take turns at the workers, even after a restart or a failed save. Nobody's run waits for
+    all of another member's.
 
 ## Other rules
 

@@ -8,6 +8,7 @@
 // - A sheet shows the run that was summarized: sheet.tests, and for old runs pinned.tests.
 // - Each run gets its result: the sweep in workers.stet. It never changes: `State.rules`.
 // - Members are kept apart: access.stet for reads, and `State.rules` for changes.
+// - Members take turns at the workers: server/work_queue, and in the sweep turns.stet.
 
 import cores
 import settings

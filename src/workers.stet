@@ -14,6 +14,7 @@ import server/work_queue
 import ./access
 import ./report
 import ./state { database, Run, RunKey }
+import ./turns { Turns }
 
 const worker_count = 2
 const sweep_interval = 30s
@@ -39,17 +40,24 @@ pub fn submit(key: RunKey) {
   }
 }
 
-// Queues one run at a time, so that it neither fills the queue nor takes every worker.
+// Queues one run at a time, so that it neither fills the queue nor takes every worker. The queue
+// can't tell whose these are, so the sweep gives members their turns itself.
 fn sweep() {
+  var turns = Turns()
   loop {
-    for key in database.state().waiting_runs() {
-      work_queue.call(Simulations, key) catch e {
-        if tasks.is_canceled() { return }
-        logging.warn("a run is left for the next sweep", [("run", "{key.2}"), ("reason", "{e}")])
+    // It looks again before it has been through a long backlog, or that would hold up newer finds.
+    turns.refill(database.state().waiting_runs())
+    next_look = Clock.monotonic() + sweep_interval
+    while not turns.is_empty() and Clock.monotonic() < next_look {
+      for key in turns.take_round() {
+        work_queue.call(Simulations, key) catch e {
+          if tasks.is_canceled() { return }
+          logging.warn("a run is left for the next sweep", [("run", "{key.2}"), ("reason", "{e}")])
+        }
       }
     }
 
-    if tasks.sleep(sweep_interval) is not :woke { return }
+    if tasks.sleep(max(next_look - Clock.monotonic(), 0s)) is not :woke { return }
   }
 }
 

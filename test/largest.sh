@@ -62,10 +62,13 @@ short_id=$(call bo /pipelines "$short" | id_in)
 eventually has_finished bo "$short_id" 1
 if has_finished ann "$long_id" 14; then fail "Bo's run waited behind Ann's"; fi
 
-# The runs that are still waiting outlast a kill.
+# The runs that are still waiting outlast a kill, and members still take turns.
+late_id=$(call bo /pipelines "$(pipeline 1000000)" | id_in)
 kill -KILL $server
 wait $server || true
 start
+eventually has_finished bo "$late_id" 1
+if has_finished ann "$long_id" 16; then fail "after the restart, Bo's run waited behind Ann's"; fi
 eventually has_finished ann "$long_id" 16
 
 # A chart has at most 200 points, so this is as large as a page gets.
