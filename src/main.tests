@@ -117,6 +117,27 @@ test "other watermarks make another run, and leave the first alone" with scenari
   })
 }
 
+test "pipelines and runs are listed in the order that they were added, whatever the clock does"
+    with scenarios {
+  set_back = each(0s, 1ms, 1h)
+  with_server(() => {
+    ann = sign_up("ann")
+    id = ann.post("/pipelines", pipeline_json("p0")).text_at("id")
+    for i in 1..=8 {
+      scenarios.move_clock(0s - set_back)
+      _ = ann.post("/pipelines", pipeline_json("p{i}"))
+      _ = ann.post("/pipelines/{id}/runs", changes_json("r{i}", []))
+    }
+
+    (pipelines, runs) = (ann.get("/pipelines"), ann.get("/pipelines/{id}"))
+    expect runs.text_at("runs.0.name") == "baseline"
+    for i in 1..=8 {
+      expect pipelines.text_at("pipelines.{i}.name") == "p{i}"
+      expect runs.text_at("runs.{i}.name") == "r{i}"
+    }
+  })
+}
+
 fn downloaded(scenario: Scenario) -> Text { "\u{feff}{sheet_text(scenario).replace("\n", "\r\n")}" }
 
 type Few = Int where 0 <= it <= 3
