@@ -44,6 +44,7 @@
 - A summary's `pauses.steps` counts the steps that ended with that stage paused. A stage's `pauses`
   are its own, and were caused by the next stage's queue.
 - A member may keep 200 pipelines and 1,000 runs, with 50 in one pipeline. Past that, they get 409.
+- Pipelines and runs are listed in the order that they were added.
 - Deleting a pipeline deletes its runs, and deleting an account deletes its pipelines.
 - A spreadsheet is made by simulating the stored scenario again, so it can be downloaded while the run
   is still waiting. A member downloads one of over 5,000 steps at a time, and a second gets 429.

@@ -54,6 +54,10 @@ pub fn pipelines(state: State, viewer: Viewer) -> List<(Text, Pipeline)> {
   rows.filter_map((((_, id), stored)) => (copy id, copy try viewer.read(stored)))
 }
 
+pub fn newest_pipeline_id(state: State, viewer: Viewer) -> Text? {
+  state.pipelines.all().under(viewer.id()).reversed().limit(1).keys().first()?.1
+}
+
 pub fn run(state: State, viewer: Viewer, pipeline_id: Str, run_id: Str) -> Run {
   stored = error.found(state.runs.get(viewer.run_key(pipeline_id, run_id)))
   error.found(viewer.read(stored))
@@ -63,6 +67,10 @@ pub fn run(state: State, viewer: Viewer, pipeline_id: Str, run_id: Str) -> Run {
 pub fn runs(state: State, viewer: Viewer, pipeline_id: Str) -> List<(Text, Run)> {
   rows = state.runs.all().under(viewer.pipeline_key(pipeline_id)).to_list()
   rows.filter_map((((_, _, id), stored)) => (copy id, copy try viewer.read(stored)))
+}
+
+pub fn newest_run_id(state: State, viewer: Viewer, pipeline_id: Str) -> Text? {
+  state.runs.all().under(viewer.pipeline_key(pipeline_id)).reversed().limit(1).keys().first()?.2
 }
 
 // Returns none if the run is finished or has been deleted.

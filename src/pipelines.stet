@@ -31,7 +31,8 @@ fn view(state: State, viewer: Viewer, id: Str) -> PipelineView {
 
 // Saves the pipeline, along with a first run that has the watermarks as they were described.
 fn create(caller: SignedIn<Text>, request: Request, new: NewPipeline) -> Response {
-  (id, run_id) = (runs.new_id(), runs.new_id())
+  id = runs.new_id(access.newest_pipeline_id(database.state(), access.viewer_for(caller)))
+  run_id = runs.new_id(newest: none)
   response = database.write(request, caller, (state, tx) => {
     viewer = access.writer_for(tx)
     pipeline = Pipeline { name: new.name, scenario: new.scenario }

@@ -23,9 +23,13 @@ pub fn add_routes(edit router: http.Router<Text>) {
   router.stream("GET /pipelines/:id/runs/:run_id/sheet.csv", download)
 }
 
-// An id that sorts by age. It's made before the change that saves it, and not by `tx.new_id`, since
-// the handler needs it afterward to hand the run to the workers.
-pub fn new_id() -> Text { "{uuid.v7(Clock.now(), Random.bytes(16))}" }
+// An id that sorts after `newest`, even within a millisecond or if the clock was set back, since
+// lists go by id. It's made before the change that saves it, and not by `tx.new_id`, since the
+// handler needs it afterward to hand the run to the workers.
+pub fn new_id(newest: Text?) -> Text {
+  last = newest.map(id => uuid.parse(id) else panic("each stored id is a UUID"))
+  "{uuid.v7_after(last, Clock.now(), Random.bytes(16))}"
+}
 
 pub type Status = waiting | finished
 
@@ -50,7 +54,7 @@ pub fn view(id: Str, run: Run) -> RunView {
 data NewRun is Json { name: Name, watermarks: List<watermarks.Change> }
 
 fn create(caller: SignedIn<Text>, request: Request, id: Str, new: NewRun) -> Response {
-  run_id = new_id()
+  run_id = new_id(access.newest_run_id(database.state(), access.viewer_for(caller), id))
   response = database.write(request, caller, (state, tx) => {
     viewer = access.writer_for(tx)
     pipeline = access.pipeline(state, viewer, id)
