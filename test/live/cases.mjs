@@ -76,6 +76,12 @@ withTab("a late reply or failure doesn't replace a newer page", async ({ tab, de
   assert.ok(!tab.saysItIsStale());
 });
 
+withTab("a page keeps up when changes come faster than its replies", async ({ tab, deleteRun }) => {
+  const [older] = [await deleteRun(), await deleteRun()];
+  await older.answer();
+  assert.deepEqual(shown(tab), ["baseline", "loose"]);
+});
+
 for (const [what, spoil] of [
   ["fails", (fetch) => fetch.fail()],
   ["is refused", (fetch) => fetch.answer(503)],
