@@ -82,6 +82,34 @@ withTab("a page keeps up when changes come faster than its replies", async ({ ta
   assert.deepEqual(shown(tab), ["baseline", "loose"]);
 });
 
+// Three fetches overlap, and end in each order. Each character of `outcomes` says how one ends.
+for (const order of ["012", "021", "102", "120", "201", "210"]) {
+  for (const outcomes of ["+++", "++-", "+-+", "+--", "-++", "-+-", "--+", "---"]) {
+    withTab(`the newest reply so far is shown: ${order} ${outcomes}`, async (opened) => {
+      const { tab, pipeline, deleteRun } = opened;
+      const fetches = [await deleteRun(), await deleteRun()];
+      const { runs } = await (await call("GET", pipeline)).json();
+      await call("DELETE", `${pipeline}/runs/${runs[0].id}`);
+      fetches.push(await tab.nextFetch());
+
+      let fewestRuns = 3; // Each fetch has one run fewer than the one before.
+      let hasLatestFailed = false;
+      for (const at of [...order].map(Number)) {
+        if (outcomes[at] === "+") {
+          await fetches[at].answer();
+          fewestRuns = Math.min(fewestRuns, 2 - at);
+        } else {
+          await fetches[at].fail();
+          hasLatestFailed ||= at === 2;
+        }
+
+        assert.equal(shown(tab).length, fewestRuns);
+        assert.equal(tab.saysItIsStale(), hasLatestFailed);
+      }
+    });
+  }
+}
+
 for (const [what, spoil] of [
   ["fails", (fetch) => fetch.fail()],
   ["is refused", (fetch) => fetch.answer(503)],
