@@ -2,7 +2,8 @@
 // page then fetches itself again.
 const events = new EventSource("events");
 const staleNote = document.getElementById("stale");
-let latest = 0;
+let latest = 0; // Fetches are numbered as they begin.
+let shown = 0;
 
 async function refresh() {
   const mine = ++latest;
@@ -10,9 +11,12 @@ async function refresh() {
     const response = await fetch(location.href);
     if (!response.ok) throw new Error(`the page got status ${response.status}`);
     const fresh = new DOMParser().parseFromString(await response.text(), "text/html");
-    if (mine !== latest) return; // Replies can arrive out of order.
+    if (mine < shown) return; // Replies can arrive out of order.
+    shown = mine;
     document.querySelector("main").replaceWith(fresh.querySelector("main"));
-    staleNote.hidden = events.readyState === EventSource.OPEN; // The events may have stopped.
+
+    // The events may have stopped meanwhile.
+    if (mine === latest) staleNote.hidden = events.readyState === EventSource.OPEN;
   } catch {
     if (mine === latest) staleNote.hidden = false;
   }
