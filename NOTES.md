@@ -48,6 +48,7 @@
 - Deleting a pipeline deletes its runs, and deleting an account deletes its pipelines.
 - A spreadsheet is made by simulating the stored scenario again, so it can be downloaded while the run
   is still waiting. A member downloads one of over 5,000 steps at a time, and a second gets 429.
+  Shorter ones can overlap, but a member who asks for hundreds at once gets 503 for some.
 - A chart of more than 200 steps shows the least and greatest depth in each 200th of the run.
 - A comparison page says that it has stopped updating while it's cut off from the server's events, or
   if its latest refresh failed.

@@ -120,7 +120,7 @@ Only tested:
 - That an accepted run finishes after a crash or a full disk, that no reply shows or depends on another
   member's data, and that deleting an account deletes its rows.
 - That the largest pipeline works, and that one member's long runs don't hold up another's, even after
-  a restart or a full disk.
+  a restart or a full disk. Nor do their downloads.
 - That an open comparison page updates itself. test/live.sh runs its script against the built server,
   with stand-ins for the browser's document and event stream, and is skipped if there's no `nodejs`.
   No test uses a real browser.
