@@ -119,6 +119,7 @@ Only tested:
   checked where its batches meet.
 - That an accepted run finishes after a crash or a full disk, that no reply shows or depends on another
   member's data, and that deleting an account deletes its rows.
+- That deleting a pipeline or a run deletes nothing else of its owner's, and that lists are in order.
 - That the largest pipeline works, and that one member's long runs don't hold up another's, even after
   a restart or a full disk. Nor do their downloads.
 - That an open comparison page updates itself. test/live.sh runs its script against the built server,

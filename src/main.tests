@@ -187,6 +187,57 @@ test "each run gets the watermarks that it asked for, or is refused" (asks: Asks
   })
 }
 
+// Each number picks a pipeline or a run, from those that there are.
+type Edit = add_pipeline | add_run(Few) | delete_pipeline(Few) | delete_run(Few, Few)
+type Edits = List<Edit> where it.size <= 8
+data Kept { id: Text, run_ids: List<Text> }
+
+fn add_kept(client: TestClient, run_count: Int) -> Kept {
+  created = client.post("/pipelines", pipeline_json("ingest"))
+  var kept = Kept { id: created.text_at("id"), run_ids: [created.text_at("runs.0.id")] }
+  for _ in 1..run_count { kept.add_run(client) }
+  kept
+}
+
+fn Kept.add_run(edit self, client: TestClient) {
+  @run_ids.push(client.post("/pipelines/{@id}/runs", changes_json("more", [])).text_at("id"))
+}
+
+fn ids_in(reply: Reply, list: Str) -> List<Text> {
+  List.filled_by(reply.int_at("{list}.size"), at => reply.text_at("{list}.{at}.id"))
+}
+
+test "a member keeps all that they've added and haven't deleted, and nothing else" (edits: Edits)
+    with scenarios {
+  set_time_limit(2m)
+  with_server(() => {
+    ann = sign_up("ann")
+    var kept = List.filled_by(3, _ => add_kept(ann, run_count: 3))
+    for change in edits {
+      match change {
+        :add_run(pick) if not kept.is_empty() => kept[pick % kept.size].add_run(ann)
+        :delete_pipeline(pick) if not kept.is_empty() => {
+          expect ann.delete("/pipelines/{kept.remove(pick % kept.size).id}").status() == 204
+        }
+        :delete_run(pick, run_pick) if not kept.is_empty() => {
+          edit pipeline = kept[pick % kept.size]
+          if pipeline.run_ids.is_empty() { continue }
+          run_id = pipeline.run_ids.remove(run_pick % pipeline.run_ids.size)
+          expect ann.delete("/pipelines/{pipeline.id}/runs/{run_id}").status() == 204
+        }
+        else => kept.push(add_kept(ann, run_count: 1))
+      }
+    }
+
+    expect ids_in(ann.get("/pipelines"), "pipelines") == kept.map(pipeline => pipeline.id)
+    for pipeline in kept {
+      expect ids_in(when_finished(ann, pipeline.id), "runs") == pipeline.run_ids
+    }
+
+    expect scenarios.stored_rows("runs").size == kept.sum(pipeline => pipeline.run_ids.size)
+  })
+}
+
 test "bad watermarks for another run are refused, with the reason" with scenarios {
   with_server(() => {
     ann = sign_up("ann")
