@@ -60,3 +60,19 @@ test "the runs of one queue share a scale, and each has its own watermarks" {
   expect values_after(text, high_line) == ["60", "0"]
   expect values_after(text, low_line) == ["90", "60"]
 }
+
+// The first four steps end with a backlog of 2, which was 4 a step before.
+test "a run's row has both the peak backlog and the final one" {
+  scenario = Scenario { ..examples.slow_sink(), steps: 4 }
+  run = Run { name: "short", scenario, report: report.simulate_to_end(scenario) }
+  expect run_row("p", "r", run).into_text().contains("<td>14</td><td>0</td><td>4</td><td>2</td>")
+}
+
+test "the scale has room for a run's high watermark, even if the queue never got there" {
+  described = Scenario { ..examples.slow_sink(), steps: 1 }
+  var raised = copy described
+  raised.stages[0] = Stage { ..raised.stages[0], high_watermark: 6 }
+  run = Run { name: "raised", scenario: raised, report: report.simulate_to_end(raised) }
+  text = queue_section(0, described.stages[0], [("id", run)]).into_text()
+  expect values_after(text, high_line) == ["0"]
+}
