@@ -213,7 +213,10 @@ test "a member keeps all that they've added and haven't deleted, and nothing els
   with_server(() => {
     ann = sign_up("ann")
     var kept = List.filled_by(3, _ => add_kept(ann, run_count: 3))
-    for change in edits {
+
+    // A quick test draws few edits, so each begins by deleting from the middle of both lists.
+    first: List<Edit> = [:delete_run(0, 1), :delete_pipeline(1)]
+    for change in first + edits {
       match change {
         :add_run(pick) if not kept.is_empty() => kept[pick % kept.size].add_run(ann)
         :delete_pipeline(pick) if not kept.is_empty() => {
