@@ -82,14 +82,14 @@ Proved of the simulator, for every scenario and step:
 - Items fall due exactly as the rate and the bursts say, and each is in the backlog or has arrived.
   A source that isn't paused only keeps items back if the first queue is full.
 - A stage that isn't paused does exactly a step's work, or finishes all that it has in service. It
-  only does less if it fills the next queue. It then takes just the items that it needs for the next
-  step, or all that were queued.
+  only does less if it fills the next queue, and then by a whole number of items, so it keeps the
+  fraction of one that it would have had. It takes just the items that it needs for the next step, or
+  all that were queued.
 - Over any stretch of steps, a stage hands on less than one item more than its rate allows.
 - A stage that has items and isn't down moves in every step, if it's the last or the next queue is
   empty. So no watermarks bring a pipeline to a standstill.
 
-These proofs don't say exactly what fraction of its next item a stage has done after it fills the
-next queue, and they don't rule out an overflow, which would panic. Both are tested.
+These proofs don't rule out an overflow, which would panic. That's tested at the limits.
 
 Proved of a run's report:
 - It has a summary and a chart for each stage, and the summaries are in the stages' order.

@@ -35,9 +35,11 @@ pub spec fn keeps_rate(
   taken = handed_on + after.in_service - before.in_service
   if is_paused { return handed_on == 0 and work_done == 0 and taken == 0 }
 
-  // It does a step's work, or all that it has in hand. Only a full queue can make it do less.
+  // It does a step's work, or all that it has in hand. Only a full queue can make it do less, and
+  // that costs it whole items and no fraction of one.
   possible = min(rate, before.work_in_hand())
-  did_its_work = handed_on >= 0 and (work_done == possible or is_next_full and work_done < possible)
+  was_held_back = is_next_full and work_done < possible and (rate - work_done) % 1000 == 0
+  did_its_work = handed_on >= 0 and (work_done == possible or was_held_back)
 
   // It takes enough for its next step, or all that's queued, and no item that it won't begin then.
   took_enough = after.work_in_hand() >= rate or taken == before.queue.depth
