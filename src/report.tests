@@ -1,4 +1,5 @@
 import ./examples { largest_scale, Sketch }
+import ./scenario { max_bursts, max_capacity, max_steps, Arrivals, Burst, Stage }
 
 // simulation.tests shows these ten steps one by one.
 test "a summary has the peaks, means and pauses" {
@@ -57,4 +58,21 @@ test "a report accounts for every item, and its charts show each peak" (sketch: 
     expect charts[at].size == min(scenario.steps, 200)
     expect charts[at].map(range => range.most).max() == some(stage.peak_depth)
   }
+}
+
+// Every total is as large as it gets: the most items fall due, and the largest queue stays full.
+test "the longest run of the largest arrivals doesn't overflow" {
+  stage = Stage {
+    name: "down",
+    service_rate: 0,
+    capacity: max_capacity,
+    high_watermark: max_capacity,
+    low_watermark: 1,
+  }
+
+  bursts = List.filled(max_bursts, Burst { start: 1, length: max_steps, extra_rate: 1_000_000 })
+  arrivals = Arrivals { rate: 1_000_000, bursts }
+  summary = simulate_to_end(Scenario { steps: max_steps, arrivals, stages: [stage] }).summary
+  expect summary.source.final_backlog == 100_999_000_000_000
+  expect summary.stages[0].mean_depth == 999_995_545
 }
