@@ -10,7 +10,10 @@ one as a spreadsheet.
     tmp/main
 
 It listens on http://127.0.0.1:8080 and keeps its data in data/. `HOST`, `PORT` and `DATA` change
-those. Sessions are cookies, so to serve other machines, put it behind a proxy that does HTTPS.
+those. Sessions are cookies, so to serve other machines, put it behind a proxy that does HTTPS, and
+tell it so, with the name that it's reached by:
+
+    STET_BEHIND_PROXY=https HOSTS=simulator.example.com tmp/main
 
 Sign up, and describe a pipeline. Its first run, named "baseline", starts in the background.
 
