@@ -12,6 +12,14 @@
   a stage that the spec doesn't let pause. So the smallest capacity is 2.
 - **Do engineers share their runs?** The spec doesn't say. Anyone may sign up, and each sees only
   their own. They share a run by sending its spreadsheet.
+- **Should strangers be able to sign up?** They can, and the quotas are for each account. One account
+  can fill about 100 MB of memory in two seconds, and one address can open 600 accounts at once. When
+  memory is full, others can't add runs, and large pages get 503. Until this is settled, let only
+  trusted people reach the service. The alternatives are invitations, or keeping reports on disk.
+- **Should a step that's too long for its queues be refused?** It's accepted, with no warning. At most
+  a queue's capacity passes through it in a step, so with 1,000 arrivals a step, a service rate of
+  2,000 and a queue of 100, only 5% finish, though the stage is never behind. README.md says how to
+  choose a step. The alternatives are to refuse such a scenario, or to flag it in the summary.
 
 ## Rules that must always hold
 
