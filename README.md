@@ -15,6 +15,10 @@ tell it so, with the name that it's reached by:
 
     STET_BEHIND_PROXY=https HOSTS=simulator.example.com tmp/main
 
+The service is for a team's trusted network, so don't let strangers reach it. Anyone who can may sign
+up, and the quotas don't stop them from filling its memory: they're for each account, and the replies
+that are kept for idempotency keys are outside them.
+
 Sign up, and describe a pipeline. Its first run, named "baseline", starts in the background.
 
     curl -c cookies 127.0.0.1:8080/join --json '{"name": "ann", "password": "a long password"}'
