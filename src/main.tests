@@ -10,7 +10,7 @@ import server/scenarios {
 import server/two_worlds
 import ./examples
 import ./report
-import ./scenario { Scenario, Stage }
+import ./scenario { Arrivals, Rate, Scenario, Stage }
 import ./sheet { sheet_text }
 
 fn with_server(scene: fn()) { scenarios.run(main, scene) }
@@ -353,6 +353,106 @@ test "the comparison page charts each queue in each run" with scenarios {
     _ = when_finished(ann, id)
     shown = ann.get("/pipelines/{id}/comparison")
     expect shown.body.count("<svg") == 4 and shown.contains("tight") and shown.contains("high 2")
+  })
+}
+
+fn stage_of(name: Str, service_rate: Rate, capacity: Int, high: Int, low: Int) -> Stage {
+  Stage { name, service_rate, capacity, high_watermark: high, low_watermark: low }
+}
+
+// A hundred steps with no bursts.
+fn steady(rate: Rate, stages: [Stage]) -> Scenario {
+  Scenario { steps: 100, arrivals: Arrivals { rate }, stages: copy stages }
+}
+
+// Adds a pipeline, waits for its baseline, and returns its id.
+fn add_finished(client: TestClient, scenario: Scenario) -> Text {
+  described = json.object().put("name", "ingest").put("scenario", scenario).finish()
+  id = client.post("/pipelines", described).text_at("id")
+  _ = when_finished(client, id)
+  id
+}
+
+// The first piece of `html` that goes from `opening` up to `closing`.
+fn part_of(html: Str, opening: Str, closing: Str) -> Str {
+  (_, some(rest)) = html.cut_text(opening) else panic("the page has no such part")
+  rest.cut_text(closing).0
+}
+
+// Both replies that show the run, and the comparison page, have to warn of just these stages.
+fn expect_warnings(client: TestClient, id: Str, run_at: Int, stages: [Text]) {
+  pipeline = when_finished(client, id)
+  run = client.get("/pipelines/{id}/runs/{pipeline.text_at("runs.{run_at}.id")}")
+  warnings =
+    stages.map(stage => json.object().put("kind", "step_too_long").put("stage", stage).finish())
+  expect run.json_at("warnings") == "[{warnings.join(",")}]"
+  expect pipeline.json_at("runs.{run_at}") == run.body
+
+  (page, name) = (client.get("/pipelines/{id}/comparison").body, run.text_at("name"))
+  row = part_of(page, "<tr><td>{name}", "</tr>")
+  expect row.contains("Step may be too long") == not stages.is_empty()
+  for at in 0..run.int_at("scenario.stages.size") {
+    stage = run.text_at("scenario.stages.{at}.name")
+    charts = part_of(page, "<h2>Queue of {stage}</h2>", "<h2>")
+    chart = part_of(charts, "<figure><b>{name}</b>", "</figure>")
+    expect chart.contains("step may be too long for this queue") == stages.has(stage)
+    expect chart.contains("Try shorter steps with smaller rates") == stages.has(stage)
+  }
+}
+
+test "a run whose step is too long for its queue keeps its figures, and has a warning"
+    with scenarios {
+  with_server(() => {
+    ann = sign_up("ann")
+    parse = stage_of("parse", 2000, capacity: 100, high: 80, low: 30)
+    id = add_finished(ann, steady(1000, [parse]))
+    expect when_finished(ann, id).int_at("runs.0.summary.finished") == 4900
+    expect when_finished(ann, id).int_at("runs.0.summary.source.pauses.count") == 50
+    expect_warnings(ann, id, 0, ["parse"])
+  })
+}
+
+test "a queue that never pauses its feeder has no warning" with scenarios {
+  with_server(() => {
+    ann = sign_up("ann")
+    id = add_finished(ann, steady(4, [stage_of("parse", 2000, capacity: 100, high: 80, low: 30)]))
+    expect when_finished(ann, id).int_at("runs.0.summary.finished") == 392
+    expect when_finished(ann, id).int_at("runs.0.summary.source.pauses.count") == 0
+    expect_warnings(ann, id, 0, [])
+  })
+}
+
+test "a warning needs twice the rate to be above the run's own low watermark" with scenarios {
+  with_server(() => {
+    ann = sign_up("ann")
+    parse = stage_of("parse", 30, capacity: 100, high: 80, low: 60)
+    id = add_finished(ann, steady(50, [parse]))
+    expect when_finished(ann, id).int_at("runs.0.summary.source.pauses.count") == 33
+
+    waiting = ann.post("/pipelines/{id}/runs", run_json("lower", "parse", high: 80, low: 59))
+    expect waiting.text_at("status") == "waiting" and not waiting.contains("warnings")
+    expect_warnings(ann, id, 1, ["parse"])
+    expect_warnings(ann, id, 0, [])
+
+    faster = add_finished(ann, steady(50, [Stage { ..parse, service_rate: 30.001 }]))
+    expect_warnings(ann, faster, 0, ["parse"])
+  })
+}
+
+test "a warning is for the stage whose queue caused the pause" with scenarios {
+  with_server(() => {
+    ann = sign_up("ann")
+    store = stage_of("store", 20, capacity: 100, high: 80, low: 30)
+    roomy = stage_of("parse", 60, capacity: 10_000, high: 8000, low: 50)
+    id = add_finished(ann, steady(50, [roomy, store]))
+    expect when_finished(ann, id).int_at("runs.0.summary.source.pauses.count") == 0
+    expect when_finished(ann, id).int_at("runs.0.summary.stages.0.pauses.count") == 17
+    expect_warnings(ann, id, 0, ["store"])
+
+    tight = stage_of("parse", 60, capacity: 200, high: 160, low: 50)
+    both = add_finished(ann, steady(50, [tight, store]))
+    expect when_finished(ann, both).int_at("runs.0.summary.source.pauses.count") == 11
+    expect_warnings(ann, both, 0, ["parse", "store"])
   })
 }
 
