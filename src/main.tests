@@ -8,10 +8,10 @@ import server/scenarios {
   set_disk_fault, start, wait,
 }
 import server/two_worlds
-import ./examples
+import ./examples { Sketch }
 import ./report
-import ./scenario { Arrivals, Rate, Scenario, Stage }
-import ./sheet { sheet_text }
+import ./scenario { max_capacity, Arrivals, Rate, Scenario, Stage }
+import ./sheet { columns_of, sheet_text }
 
 fn with_server(scene: fn()) { scenarios.run(main, scene) }
 
@@ -453,6 +453,56 @@ test "a warning is for the stage whose queue caused the pause" with scenarios {
     both = add_finished(ann, steady(50, [tight, store]))
     expect when_finished(ann, both).int_at("runs.0.summary.source.pauses.count") == 11
     expect_warnings(ann, both, 0, ["parse", "store"])
+  })
+}
+
+// This takes the pauses from the spreadsheet, so that it doesn't share the summary's bookkeeping.
+fn stages_to_warn_of(scenario: Scenario) -> List<Text> {
+  columns = columns_of(scenario)
+  var stages = List<Text>(), feeder = "source state"
+  for stage in scenario.stages {
+    is_fast = stage.service_rate.units * 2 > stage.low_watermark * 1000
+    if is_fast and columns.words(feeder).has("pauses") { stages.push(stage.name) }
+
+    feeder = "{stage.name}: state"
+  }
+
+  stages
+}
+
+test "the replies and the page warn of just the stages that the rule names" (sketch: Sketch)
+    with scenarios {
+  set_time_limit(2m)
+  scenario = sketch.scenario(steps: 60)
+  with_server(() => {
+    ann = sign_up("ann")
+    id = add_finished(ann, scenario)
+
+    // Another run moves the first stage's low watermark as far up as it goes.
+    var raised = copy scenario
+    (name, high) = (scenario.stages[0].name, scenario.stages[0].capacity)
+    raised.stages[0] = Stage { ..raised.stages[0], high_watermark: high, low_watermark: high - 1 }
+    _ = ann.post("/pipelines/{id}/runs", run_json("raised", name, high, high - 1))
+
+    expect_warnings(ann, id, 0, stages_to_warn_of(scenario))
+    expect_warnings(ann, id, 1, stages_to_warn_of(raised))
+  })
+}
+
+// This is the harm, whatever the rule says. A lone stage has the source's backlog to draw on, so
+// only a step that's too long can make it finish less than it would with room for everything.
+test "a lone stage whose queue costs it items has a warning" (sketch: Sketch) with scenarios {
+  set_time_limit(2m)
+  drawn = sketch.scenario(steps: 60)
+  stage = drawn.stages[0]
+  roomy = Stage { ..stage, capacity: max_capacity, high_watermark: max_capacity }
+  best = report.simulate_to_end(Scenario { ..drawn, stages: [roomy] }).summary.finished
+  with_server(() => {
+    ann = sign_up("ann")
+    shown = when_finished(ann, add_finished(ann, Scenario { ..drawn, stages: [stage] }))
+    if shown.int_at("runs.0.summary.finished") < best {
+      expect shown.int_at("runs.0.warnings.size") == 1
+    }
   })
 }
 

@@ -27,9 +27,9 @@ test "a sheet has each step's depths, pauses and resumes" {
 }
 
 // A sheet's columns, by their titles.
-type Columns { cells: Map<Text, List<Text>> }
+pub type Columns { cells: Map<Text, List<Text>> }
 
-fn columns_of(scenario: Scenario) -> Columns {
+pub fn columns_of(scenario: Scenario) -> Columns {
   text = sheet_text(scenario)
   rows = text.lines().map(line => line.split(',').map(cell => "{cell}"))
   var cells = Map<Text, List<Text>>()
@@ -37,7 +37,9 @@ fn columns_of(scenario: Scenario) -> Columns {
   Columns { cells }
 }
 
-fn Columns.words(self, title: Str) -> List<Text> { @cells.get(title) else panic("no such column") }
+pub fn Columns.words(self, title: Str) -> List<Text> {
+  @cells.get(title) else panic("no such column")
+}
 
 fn Columns.numbers(self, title: Str) -> List<Int> {
   @words(title).map(cell => cell.to_int() else panic("not a number"))
