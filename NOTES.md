@@ -2,10 +2,7 @@
 
 ## Open questions
 
-- **Should a step that's too long for its queues be refused?** It's accepted, with no warning. At most
-  a queue's capacity passes through it in a step, so with 1,000 arrivals a step, a service rate of
-  2,000 and a queue of 100, only 5% finish, though the stage is never behind. README.md says how to
-  choose a step. The alternatives are to refuse such a scenario, or to flag it in the summary.
+None.
 
 ## Rules that must always hold
 
@@ -16,7 +13,8 @@
    0, or a high one above the capacity, which makes the smallest capacity 2.
 4. At every step, each item that has arrived is in a queue, in service or finished.
 5. A run that was accepted gets its result, even after a crash, and that result never changes.
-6. A run's spreadsheet shows the same run as its summary does, however long ago that was stored.
+6. A run's spreadsheet shows the same run as its summary does, and neither changes, however long ago
+   the run was stored.
 7. Nobody else can see or change my pipelines and runs. I share a run by sending its spreadsheet.
 8. A stage that isn't paused works at its rate, unless it runs out of items or the next queue fills.
    It never works faster.
@@ -26,6 +24,9 @@
     summary and a chart for each stage.
 11. Members take turns at the workers, even after a restart or a failed save. Nobody's run waits for
     all of another member's.
+12. A finished run warns of a stage exactly when twice its service rate is above its low watermark in
+    that run, and its queue paused whatever feeds it at least once. The page and the replies agree,
+    and runs that were stored earlier have their warnings too.
 
 ## Other rules
 

@@ -49,7 +49,7 @@ page updates itself as runs finish.
 | `POST`, `GET /pipelines` | Adds a pipeline, or lists yours |
 | `GET`, `DELETE /pipelines/:id` | A pipeline with its runs |
 | `POST /pipelines/:id/runs` | Adds a run. Stages that it doesn't name keep the pipeline's watermarks |
-| `GET`, `DELETE /pipelines/:id/runs/:run_id` | A run, which is `waiting`, or `finished` with a `summary` |
+| `GET`, `DELETE /pipelines/:id/runs/:run_id` | A run, which is `waiting`, or `finished` with a `summary` and `warnings` |
 | `GET /pipelines/:id/runs/:run_id/sheet.csv` | Its spreadsheet |
 | `GET /pipelines/:id/comparison` | The comparison page |
 | `GET /pipelines/:id/events` | A server-sent `changed` event whenever its runs change |
@@ -74,6 +74,15 @@ every `period` steps if it has one. In each step:
 An item spends at least one step in each queue, so a queue holds a step's worth of items even when
 nothing is behind. Choose a step short enough for that to be small beside the watermarks: for 2,000
 items a second and queues of 100, make a step a millisecond and the rate 2.
+
+A run whose step may be too long keeps its figures, and says so. A stage gets a warning exactly when
+twice its service rate is above its low watermark in that run, and its queue paused whatever feeds it
+at least once. A finished run's `warnings` lists them in the stages' order, or is `[]`:
+
+    "warnings": [{"kind": "step_too_long", "stage": "parse"}]
+
+The comparison page marks that run's row, and explains the warning beside that stage's chart. A
+warning is a reason to try shorter steps with smaller rates. It doesn't prove that the result is off.
 
 The spreadsheet has a row for the end of each step, with each queue's depth, the items in service and
 the totals. The source and each stage have a state: `running`, `pauses`, `paused` or `resumes`.
@@ -102,6 +111,8 @@ Proved of a run's report:
 - It has a summary and a chart for each stage, and the summaries are in the stages' order.
 - Its totals account for every item that fell due, and no peak is above its queue's capacity. That
   each figure and chart is the right one is only tested.
+- Its warnings are for just the stages that the rule names, in their order, going by the pauses that
+  its summary counts. That the replies and the page show them is only tested.
 
 Proved of the service, assuming that the library's sign-in and store work:
 - Applying other watermarks gives each named stage the ones that were asked for, and changes nothing
@@ -120,6 +131,7 @@ pipeline, and for a report that lacks one of its run's stages.
 Only tested:
 - That the simulator agrees with a model that moves one item at a time, with rates in thousandths and
   up to 20 stages, and that a burst drains completely if no stage is down.
+- That a lone stage has a warning whenever its queue makes it finish fewer items.
 - That old runs' spreadsheets stay the same. Four are pinned, from the smallest rates to the largest.
 - The spreadsheets and pages. Tests check the capacities, the order of pauses and resumes and the count
   of items in the spreadsheet itself, and compare it with the summary and the charts. A long one is

@@ -4,6 +4,7 @@ import ./chart
 import ./report { Pauses, Report }
 import ./scenario { Stage }
 import ./state { Pipeline, Run }
+import ./warnings
 
 // `runs` has each run with its id.
 pub fn render(id: Str, pipeline: Pipeline, runs: [(Text, Run)]) -> Html {
@@ -38,7 +39,13 @@ fn run_row(id: Str, run_id: Str, run: Run) -> Html {
   var cells = List<Html>()
   for figure in figures { cells.push("<td>{figure.with_commas()}</td>") }
   link: Html = "<a href='/pipelines/{id}/runs/{run_id}/sheet.csv'>Spreadsheet</a>"
-  "<tr><td>{run.name}</td>{cells}<td>{link}</td></tr>"
+  mark: Html = if warnings.for_run(run.scenario, summary).is_empty() {
+    ""
+  } else {
+    "<strong class='warning'>Step may be too long</strong> "
+  }
+
+  "<tr><td>{run.name}</td>{cells}<td>{mark}{link}</td></tr>"
 }
 
 // One stage's queue in each finished run, all on one scale.
@@ -61,10 +68,13 @@ fn queue_section(at: Size, stage: Stage, runs: [(Text, Run)]) -> Html {
 
 fn queue_figure(at: Size, run: Run, found: Report, top: Int) -> Html {
   (stage, summary) = (run.scenario.stages[at], found.summary.stages[at])
-  caused = if at == 0 {
-    describe_pauses("the source", found.summary.source.pauses)
+  feeder: Str = if at == 0 { "the source" } else { run.scenario.stages[at - 1].name }
+  caused = describe_pauses(feeder, found.summary.pauses_caused_by(at))
+  has_warning = warnings.for_run(run.scenario, found.summary).any(it => it.stage == stage.name)
+  advice: Html = if has_warning {
+    "<p class='warning'>The step may be too long for this queue. Try shorter steps with smaller rates.</p>"
   } else {
-    describe_pauses(run.scenario.stages[at - 1].name, found.summary.stages[at - 1].pauses)
+    ""
   }
 
   """
@@ -72,7 +82,7 @@ fn queue_figure(at: Size, run: Run, found: Report, top: Int) -> Html {
     <span class="low">low {stage.low_watermark}</span>
     {chart.draw(found.charts[at], stage, top)}
     <figcaption>Peak {summary.peak_depth.with_commas()}, mean {summary.mean_depth.text().with_commas()}.
-    {caused}</figcaption></figure>
+    {caused}{advice}</figcaption></figure>
     """
 }
 

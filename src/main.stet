@@ -7,6 +7,7 @@
 //   watermarks.stet, and `State.rules`.
 // - A sheet shows the run that was summarized: sheet.tests, and for old runs pinned.tests.
 // - Each run gets its result: the sweep in workers.stet. It never changes: `State.rules`.
+// - A run warns of just the stages that it should: warnings.stet, for the replies and the page.
 // - Members are kept apart: access.stet for reads, and `State.rules` for changes.
 // - Members take turns at the workers: server/work_queue, and in the sweep turns.stet.
 

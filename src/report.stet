@@ -27,6 +27,11 @@ pub data StageSummary {
 pub data Summary { arrived: Int, finished: Int, source: SourceSummary, stages: List<StageSummary> }
 pub Summary is Json
 
+// The pauses that one stage's queue caused, which are those of whatever feeds it.
+pub fn Summary.pauses_caused_by(self, stage: Size) -> Pauses {
+  if stage == 0 { @source.pauses } else { @stages[stage - 1].pauses }
+}
+
 // A queue's depths over one span. It keeps both extremes, so that a chart can't hide a spike.
 pub data DepthRange { least: Int, most: Int }
 

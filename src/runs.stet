@@ -13,6 +13,7 @@ import ./report { Summary }
 import ./scenario { Name, Scenario }
 import ./sheet { Sheet }
 import ./state { database, Run }
+import ./warnings { Warning }
 import ./watermarks
 import ./workers
 
@@ -39,6 +40,7 @@ pub data RunView is Json {
   status: Status,
   scenario: Scenario,
   summary: Summary?,
+  warnings: List<Warning>?,
 }
 
 pub fn view(id: Str, run: Run) -> RunView {
@@ -48,6 +50,7 @@ pub fn view(id: Str, run: Run) -> RunView {
     status: if run.report is none { :waiting } else { :finished },
     scenario: run.scenario,
     summary: run.report?.summary,
+    warnings: run.report.map(found => warnings.for_run(run.scenario, found.summary)),
   }
 }
 

@@ -14,4 +14,5 @@
   .depth { fill: #9fc3ec; stroke: #1f62b3; stroke-width: 1.5; stroke-linejoin: round; }
   .high { color: #c2371b; }
   .low { color: #18794e; }
+  .warning { margin: 0.3rem 0; padding: 0.1rem 0.4rem; color: #6b4400; background: #fff3cd; }
 </style>
