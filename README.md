@@ -133,6 +133,8 @@ Only tested:
   up to 20 stages, and that a burst drains completely if no stage is down.
 - That a lone stage has a warning whenever its queue makes it finish fewer items.
 - That old runs' spreadsheets stay the same. Four are pinned, from the smallest rates to the largest.
+- That a run which was stored before there were warnings gets its own, with the same summary and
+  spreadsheet. test/stored.sh opens that version's data.
 - The spreadsheets and pages. Tests check the capacities, the order of pauses and resumes and the count
   of items in the spreadsheet itself, and compare it with the summary and the charts. A long one is
   checked where its batches meet.
