@@ -554,6 +554,29 @@ test "a browser signs in by a form, finds its pipelines and signs out" with scen
   })
 }
 
+// What a sign-in page says is wrong. The reply has to be that page.
+fn sign_in_note(reply: Reply) -> Text {
+  expect reply.header("content-type").starts_with("text/html")
+  expect reply.body.contains(`<form method="post" action="/sign-in">`)
+  copy part_of(reply.body, "<h1>Sign in</h1><p>", "</p>")
+}
+
+test "a form with a blank name or no password comes back, and says which" with scenarios {
+  (sent, note, code, message) = each(
+    ("name=+&password=x", "That name is blank", "bad_request", "a name has to be 1 to 1,024 bytes"),
+    ("name=ann", "The password is missing", "bad_password", "the password is missing"),
+  )
+
+  with_server(() => {
+    form = anonymous().with_header("accept", "text/html").post("/sign-in", sent, :form)
+    expect form.status() == 400 and sign_in_note(form).starts_with(note)
+
+    plain = anonymous().post("/sign-in", sent, :form)
+    expect plain.status() == 400
+    expect plain.body == json.object().put("error", code).put("message", message).finish()
+  })
+}
+
 fn add_pipeline(client: TestClient, i: Int) -> Reply {
   client.with_header("idempotency-key", "key-{i}").post("/pipelines", pipeline_json("p{i}"))
 }
