@@ -577,6 +577,55 @@ test "a form with a blank name or no password comes back, and says which" with s
   })
 }
 
+type Field = absent | correct | blank | too_long | too_large | typed(Text)
+type Obstacle = nothing | other_site | other_host | full_disk
+
+fn Field.in_form(self, name: Str, correct: Str) -> Text {
+  value: Text = match self {
+    :absent => return ""
+    :correct => correct
+    :blank => " "
+    :too_long => "x".repeat(2000)
+    :too_large => "x".repeat(70_000)
+    :typed(text) => text
+  }
+
+  "{name}={value.percent_encode()}"
+}
+
+// Signs in as a program and as a browser. Returns the status, and the browser's sentence if any.
+fn sign_in_both_ways(name: Field, password: Field, obstacle: Obstacle) -> (Int, Text) {
+  _ = sign_up("ann")
+  var client = anonymous()
+  match obstacle {
+    :nothing => {}
+    :other_site => client = client.with_header("sec-fetch-site", "cross-site")
+    :other_host => client = client.with_host("elsewhere.example")
+    :full_disk => set_disk_fault(:full, optional: true)
+  }
+
+  sent = "{name.in_form("name", "ann")}&{password.in_form("password", "ann password")}"
+  plain = client.post("/sign-in", sent, :form)
+  form = client.with_header("accept", "text/html").post("/sign-in", sent, :form)
+  expect form.status() == plain.status()
+  if plain.status() == 303 { return (303, "") }
+
+  expect plain.header("content-type") == "application/json"
+  (form.status(), sign_in_note(form))
+}
+
+test "however a sign-in is refused, a browser gets the form and a sentence, with the same status" (
+  name: Field,
+  password: Field,
+) with scenarios {
+  set_time_limit(2m)
+  obstacle = each(Obstacle.all)
+  with_server(() => {
+    (status, note) = sign_in_both_ways(name, password, obstacle)
+    if status != 303 { expect note.ends_with(".") and not note.contains("_") }
+  })
+}
+
 fn add_pipeline(client: TestClient, i: Int) -> Reply {
   client.with_header("idempotency-key", "key-{i}").post("/pipelines", pipeline_json("p{i}"))
 }
