@@ -49,5 +49,8 @@ None.
   is still waiting. A member downloads one of over 5,000 steps at a time, and a second gets 429.
   Shorter ones can overlap, but a member who asks for hundreds at once gets 503 for some.
 - A chart of more than 200 steps shows the least and greatest depth in each 200th of the run.
+- Whenever the sign-in form is refused, a caller that asks for HTML gets the form again, with a plain
+  sentence on what's wrong. Other callers get JSON, with the same status. A request for a host name
+  that isn't in `HOSTS` always gets JSON, so the form can't be opened there either.
 - A comparison page says that it has stopped updating while it's cut off from the server's events, or
   if its latest refresh failed.

@@ -578,7 +578,7 @@ test "a form with a blank name or no password comes back, and says which" with s
 }
 
 type Field = absent | correct | blank | too_long | too_large | typed(Text)
-type Obstacle = nothing | other_site | other_host | full_disk
+type Obstacle = nothing | other_site | full_disk
 
 fn Field.in_form(self, name: Str, correct: Str) -> Text {
   value: Text = match self {
@@ -600,7 +600,6 @@ fn sign_in_both_ways(name: Field, password: Field, obstacle: Obstacle) -> (Int, 
   match obstacle {
     :nothing => {}
     :other_site => client = client.with_header("sec-fetch-site", "cross-site")
-    :other_host => client = client.with_host("elsewhere.example")
     :full_disk => set_disk_fault(:full, optional: true)
   }
 
@@ -608,6 +607,7 @@ fn sign_in_both_ways(name: Field, password: Field, obstacle: Obstacle) -> (Int, 
   plain = client.post("/sign-in", sent, :form)
   form = client.with_header("accept", "text/html").post("/sign-in", sent, :form)
   expect form.status() == plain.status()
+  expect form.contains("retry-after") == plain.contains("retry-after")
   if plain.status() == 303 { return (303, "") }
 
   expect plain.header("content-type") == "application/json"
@@ -623,6 +623,22 @@ test "however a sign-in is refused, a browser gets the form and a sentence, with
   with_server(() => {
     (status, note) = sign_in_both_ways(name, password, obstacle)
     if status != 303 { expect note.ends_with(".") and not note.contains("_") }
+  })
+}
+
+test "each refusal of the form has a sentence of its own" with scenarios {
+  cases: List<(Field, Field, Obstacle, Int, Text)> = [
+    (:absent, :correct, :nothing, 400, "name is blank"),
+    (:too_long, :correct, :nothing, 400, "too long"),
+    (:correct, :blank, :nothing, 401, "is wrong"),
+    (:correct, :correct, :other_site, 403, "another site"),
+    (:correct, :too_large, :nothing, 413, "too long"),
+    (:correct, :correct, :full_disk, 507, "Try again later"),
+  ]
+  (name, password, obstacle, expected, words) = cases[each(0..cases.size)]
+  with_server(() => {
+    (status, note) = sign_in_both_ways(name, password, obstacle)
+    expect status == expected and note.contains(words)
   })
 }
 

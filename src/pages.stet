@@ -19,18 +19,18 @@ pub fn add_routes(edit router: http.Router<Text>) {
   router.read("GET /live.js", (_: http.Anyone) => http.asset("text/javascript", live_script))
 }
 
-// The response to any failure. A browser that isn't signed in is shown the form for that.
+// The response to any failure. A browser is shown the sign-in form if it isn't signed in, or if
+// that form was refused.
 pub fn errors(request: Request, failure: error.Error) -> Response {
-  if failure.status != 401 or not wants_html(request) { return http.coded_errors(request, failure) }
-
-  note = if failure.client_code() == "bad_password" {
-    "That name or password is wrong."
-  } else {
-    ""
+  is_from_form = request.method == "POST" and request.path == "/sign-in"
+  if not wants_html(request) or not (is_from_form or failure.status == 401) {
+    return http.coded_errors(request, failure)
   }
 
+  has_tried = is_from_form or failure.client_code() == "bad_password"
+  note = if has_tried { explain_refusal(failure.status, failure.client_code()) } else { "" }
   document(
-    401,
+    failure.status,
     "Sign in",
     """
       <h1>Sign in</h1><p>{note}</p>
@@ -41,6 +41,18 @@ pub fn errors(request: Request, failure: error.Error) -> Response {
       </form>
       """,
   )
+}
+
+// Why a sign-in was refused. The library's own messages are for programmers.
+table explain_refusal(status: u16, code: Str) -> Str {
+  400       | "bad_password" => "The password is missing or can't be read."
+  400       | _              => "That name is blank, too long or can't be read."
+  401       | "bad_password" => "That name or password is wrong."
+  403       | _              => "That sign-in came from another site. Use this form instead."
+  413       | _              => "That name or password is too long."
+  429       | _              => "There have been too many tries. Wait a little, and try again."
+  500..=599 | _              => "The server can't sign you in just now. Try again later."
+  else                       => "The server couldn't accept that sign-in. Try again."
 }
 
 fn wants_html(request: Request) -> Bool {
