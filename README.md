@@ -142,7 +142,7 @@ Only tested:
   member's data, and that deleting an account deletes its rows.
 - That deleting a pipeline or a run deletes nothing else of its owner's, and that lists are in order.
 - That the largest pipeline works, and that one member's long runs don't hold up another's, even after
-  a restart or a full disk. Nor do their downloads.
+  a restart, a full disk or a save that fails partway through a backlog. Nor do their downloads.
 - That a browser whose sign-in is refused gets the form again, and is told why.
 - That an open comparison page updates itself. test/live.sh runs its script against the built server,
   with stand-ins for the browser's document and event stream, and is skipped if there's no `nodejs`.

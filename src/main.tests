@@ -12,6 +12,7 @@ import ./examples { Sketch }
 import ./report
 import ./scenario { max_capacity, Arrivals, Rate, Scenario, Stage }
 import ./sheet { columns_of, sheet_text }
+import ./unlucky_disk { UnluckyDisk, UnluckyWrites, WriteCounter }
 
 fn with_server(scene: fn()) { scenarios.run(main, scene) }
 
@@ -725,6 +726,35 @@ test "after a restart, Bo's run doesn't wait behind all of Ann's" with scenarios
 fn waiting_counts(ids: [Text]) -> List<Int> {
   waiting = scenarios.stored_rows("runs").filter(row => not row.value.contains("summary"))
   ids.map(id => waiting.count(row => row.key.contains(id)))
+}
+
+fn main_on_unlucky_disk() -> u8 {
+  with UnluckyWrites = WriteCounter {} {
+    with Disk = UnluckyDisk {} { main() }
+  }
+}
+
+// At 3 s a save, Ann's runs take five of the sweep's intervals. Just one write fails. A full disk
+// would fail the rest of her runs at once, and the sweep would then look again anyway.
+test "a run that's left behind during the sweep doesn't wait for the backlog ahead of it"
+    with scenarios {
+  scenarios.run(main_on_unlucky_disk, () => {
+    (ann, bo) = (sign_up("ann"), sign_up("bo"))
+    anns = add_waiting_runs([ann], [49])[0]
+    power_loss()
+    start([])
+    set_disk_fault(:slow(3s))
+    at_restart = waiting_count(ann, anns)
+    expect becomes_true(10s, () => waiting_count(ann, anns) < at_restart)
+
+    since = checkpoint()
+    bos = bo.post("/pipelines", pipeline_json("unlucky")).text_at("id")
+    expect becomes_true(10s, () => since.was_logged("can't be saved"))
+    expect waiting_count(bo, bos) == 1
+
+    _ = when_finished(bo, bos, limit: 5m)
+    expect waiting_count(ann, anns) >= 30
+  })
 }
 
 type Mishap = killed | power_failed | disk_filled
