@@ -60,6 +60,11 @@ function shown(tab) {
   return [...tab.content().matchAll(/<figure><b>(.*?)<\/b>/g)].map(([, name]) => name).sort();
 }
 
+// What a page that was loaded now would show.
+async function currentContent(pipeline) {
+  return (await (await call("GET", `${pipeline}/comparison`)).text()).match(/<main>.*<\/main>/s)[0];
+}
+
 withTab("a run's chart appears once it has finished", async ({ tab, pipeline }) => {
   await addRun(pipeline, "another");
   while (!shown(tab).includes("another")) await (await tab.nextFetch()).answer();
@@ -144,6 +149,20 @@ withTab("a reply after the events stop leaves the warning up", async ({ tab, del
   await slow.answer();
   assert.deepEqual(shown(tab), ["baseline", "loose"]);
   assert.ok(tab.saysItIsStale());
+});
+
+withTab("a hidden page closes its events, and catches up when shown", async ({ tab, pipeline }) => {
+  await tab.setHidden(true);
+  assert.equal(tab.openStreams(), 0);
+  await addRun(pipeline, "missed");
+
+  await tab.setHidden(false);
+  assert.ok(!tab.saysItIsStale());
+  await (await tab.nextFetch()).answer();
+  assert.equal(tab.content(), await currentContent(pipeline));
+  assert.deepEqual(shown(tab), ["baseline", "loose", "missed", "tight"]);
+  assert.equal(tab.openStreams(), 1);
+  assert.ok(!tab.saysItIsStale());
 });
 
 withTab("a deleted pipeline's page says that it has stopped", async ({ tab, pipeline }) => {

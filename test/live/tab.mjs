@@ -12,8 +12,11 @@ export async function eventually(condition) {
   }
 }
 
-class Document {
+class Document extends EventTarget {
+  hidden = false;
+
   constructor(html) {
+    super();
     this.html = html;
   }
 
@@ -42,6 +45,7 @@ class Document {
 class EventStream extends EventTarget {
   static CONNECTING = 0;
   static OPEN = 1;
+  static CLOSED = 2;
   readyState = EventStream.CONNECTING;
 
   constructor(request) {
@@ -50,11 +54,23 @@ class EventStream extends EventTarget {
     this.connect();
   }
 
+  close() {
+    this.readyState = EventStream.CLOSED;
+    this.cut();
+  }
+
   async connect() {
     const connection = new AbortController();
     this.cut = () => connection.abort();
     try {
       const response = await this.request(connection.signal);
+      if (this.readyState === EventStream.CLOSED) return;
+      if (!response.ok) {
+        this.close(); // A browser doesn't try again after a refusal.
+        this.dispatchEvent(new Event("error"));
+        return;
+      }
+
       assert.match(response.headers.get("content-type"), /^text\/event-stream/);
       this.readyState = EventStream.OPEN;
       let unread = "";
@@ -64,6 +80,7 @@ class EventStream extends EventTarget {
 
         // A browser drops a message that has no data line.
         for (const message of messages.filter((lines) => /^data\b/m.test(lines))) {
+          if (this.readyState === EventStream.CLOSED) return;
           this.dispatchEvent(new Event(message.match(/^event: ?(.*)$/m)?.[1] ?? "message"));
         }
       }
@@ -71,17 +88,26 @@ class EventStream extends EventTarget {
       if (!connection.signal.aborted) throw error;
     }
 
+    if (this.readyState === EventStream.CLOSED) return;
     this.readyState = EventStream.CONNECTING;
     this.dispatchEvent(new Event("error"));
   }
 }
 
-export async function openTab(href, cookie) {
+export async function openTab(href, cookie, { hidden = false } = {}) {
   const get = (address, signal) => fetch(new URL(address, href), { headers: { cookie }, signal });
   const document = new Document(await (await get(href)).text());
+  document.hidden = hidden;
+  const streams = [];
   const tab = {
     // The script's fetches that the server has replied to, and that a test hasn't answered yet.
     fetches: [],
+    openStreams: () => streams.filter((it) => it.readyState !== EventStream.CLOSED).length,
+    setHidden(isHidden) {
+      document.hidden = isHidden;
+      document.dispatchEvent(new Event("visibilitychange"));
+      return setImmediate();
+    },
     content: () => document.querySelector("main").html,
     saysItIsStale: () => !document.getElementById("stale").hidden,
     async nextFetch() {
@@ -120,6 +146,7 @@ export async function openTab(href, cookie) {
     EventSource: class extends EventStream {
       constructor(address) {
         super((signal) => get(address, signal));
+        streams.push(this);
         tab.events = this;
       }
     },
