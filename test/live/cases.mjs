@@ -165,6 +165,76 @@ withTab("a hidden page closes its events, and catches up when shown", async ({ t
   assert.ok(!tab.saysItIsStale());
 });
 
+// Each order of four steps, from a tab that's opened shown or hidden. A step hides or shows the
+// tab (t), adds a run (r), or answers the fetches that are waiting (a).
+const stepLists = [1, 2, 3, 4].reduce(
+  (lists) => lists.flatMap((list) => [..."tra"].map((step) => list + step)),
+  [""],
+);
+
+for (const isOpenedHidden of [false, true]) {
+  for (const steps of stepLists) {
+    const title = `${isOpenedHidden ? "hidden" : "shown"} ${steps}`;
+    test(`a page is connected only while it's shown, and misses nothing: ${title}`, async () => {
+      const { id } = await (await call("POST", "/pipelines", { name: "ingest", scenario })).json();
+      const pipeline = `/pipelines/${id}`;
+      let hidden = isOpenedHidden;
+      const tab = await openTab(`${server}${pipeline}/comparison`, cookie, { hidden });
+      const answerAll = () => Promise.all(tab.fetches.splice(0).map((held) => held.answer()));
+      function check() {
+        if (hidden) assert.equal(tab.connections(), 0);
+        else assert.equal(tab.openStreams(), 1);
+        assert.ok(!tab.saysItIsStale());
+      }
+
+      // A page fetches as soon as it connects. Waiting for that lets the next step interrupt it.
+      async function setHidden(isHidden) {
+        if (isHidden !== hidden) await tab.setHidden((hidden = isHidden));
+        check();
+        if (!hidden) await eventually(() => tab.connections() > 1);
+      }
+
+      try {
+        await setHidden(isOpenedHidden);
+        for (const step of steps) {
+          if (step === "t") await setHidden(!hidden);
+          if (step === "r") await addRun(pipeline, "another");
+          if (step === "a") await answerAll();
+          check();
+        }
+
+        // Once it's shown, it catches up and goes on updating.
+        if (hidden) await setHidden(false);
+        for (const change of [() => whenFinished(pipeline), () => addRun(pipeline, "last")]) {
+          await change();
+          const current = await currentContent(pipeline);
+          await eventually(async () => (await answerAll()) && tab.content() === current);
+          check();
+        }
+      } finally {
+        tab.events?.cut();
+        await call("DELETE", pipeline);
+      }
+    });
+  }
+}
+
+withTab("a page whose pipeline was deleted while it was hidden says so", async (opened) => {
+  const { tab, pipeline } = opened;
+  await tab.setHidden(true);
+  await call("DELETE", pipeline);
+  await tab.setHidden(false);
+  await eventually(tab.saysItIsStale);
+});
+
+withTab("a page that's shown again still says when a fetch fails", async ({ tab }) => {
+  await tab.setHidden(true);
+  assert.equal(tab.openStreams(), 0);
+  await tab.setHidden(false);
+  await (await tab.nextFetch()).fail();
+  assert.ok(tab.saysItIsStale());
+});
+
 withTab("a deleted pipeline's page says that it has stopped", async ({ tab, pipeline }) => {
   await call("DELETE", pipeline);
   await eventually(tab.saysItIsStale);

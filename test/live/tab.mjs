@@ -99,10 +99,12 @@ export async function openTab(href, cookie, { hidden = false } = {}) {
   const document = new Document(await (await get(href)).text());
   document.hidden = hidden;
   const streams = [];
+  let openFetches = 0;
   const tab = {
     // The script's fetches that the server has replied to, and that a test hasn't answered yet.
     fetches: [],
     openStreams: () => streams.filter((it) => it.readyState !== EventStream.CLOSED).length,
+    connections: () => tab.openStreams() + openFetches,
     setHidden(isHidden) {
       document.hidden = isHidden;
       document.dispatchEvent(new Event("visibilitychange"));
@@ -116,10 +118,15 @@ export async function openTab(href, cookie, { hidden = false } = {}) {
     },
   };
 
-  async function heldFetch(address) {
-    const reply = await get(address);
-    const body = await reply.text();
-    return new Promise((resolve, reject) => {
+  // A fetch holds its connection until it's answered, it fails or the script aborts it.
+  function heldFetch(address, { signal } = {}) {
+    let resolve, reject;
+    const outcome = new Promise((...settlers) => ([resolve, reject] = settlers));
+    signal?.addEventListener("abort", () => reject(signal.reason));
+    openFetches += 1;
+    get(address).then(async (reply) => {
+      const body = await reply.text();
+
       // The script has finished with an answer by the time that these return.
       const answer = (status = reply.status) => {
         resolve({ status, ok: status === 200, text: async () => body });
@@ -129,8 +136,10 @@ export async function openTab(href, cookie, { hidden = false } = {}) {
         reject(new TypeError("the network is down"));
         return setImmediate();
       };
-      tab.fetches.push({ answer, fail });
+      if (!signal?.aborted) tab.fetches.push({ answer, fail });
     });
+
+    return outcome.finally(() => (openFetches -= 1));
   }
 
   const [, scriptAddress] = document.html.match(/<script type="module" src="(.*?)">/);
@@ -140,6 +149,7 @@ export async function openTab(href, cookie, { hidden = false } = {}) {
     document,
     location: { href },
     fetch: heldFetch,
+    AbortController,
     DOMParser: class {
       parseFromString = (html) => new Document(html);
     },
