@@ -53,4 +53,6 @@ None.
   sentence on what's wrong. Other callers get JSON, with the same status. A request for a host name
   that isn't in `HOSTS` always gets JSON, so the form can't be opened there either.
 - A comparison page says that it has stopped updating while it's cut off from the server's events, or
-  if its latest refresh failed.
+  if its latest refresh failed. Having been hidden doesn't make it say so.
+- A comparison page holds no connection while its tab is hidden, even if it was opened that way. Once
+  it's shown, it catches up and goes on updating.

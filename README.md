@@ -41,7 +41,8 @@ read the run's summary and download its spreadsheet.
     curl -b cookies -OJ 127.0.0.1:8080/pipelines/$PIPELINE/runs/$RUN/sheet.csv
 
 To compare the runs, open http://127.0.0.1:8080 in a browser, sign in and choose the pipeline. The
-page updates itself as runs finish.
+page updates itself as runs finish. While its tab is hidden it holds no connection, and it catches up
+when it's shown.
 
 | Route | What it does |
 |-|-|
@@ -144,6 +145,6 @@ Only tested:
 - That the largest pipeline works, and that one member's long runs don't hold up another's, even after
   a restart, a full disk or a save that fails partway through a backlog. Nor do their downloads.
 - That a browser whose sign-in is refused gets the form again, and is told why.
-- That an open comparison page updates itself. test/live.sh runs its script against the built server,
-  with stand-ins for the browser's document and event stream, and is skipped if there's no `nodejs`.
-  No test uses a real browser.
+- That an open comparison page updates itself, and holds no connection while it's hidden. test/live.sh
+  runs its script against the built server, with stand-ins for the browser's document and event
+  stream, and is skipped if there's no `nodejs`. No test uses a real browser.
