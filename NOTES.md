@@ -50,8 +50,8 @@ None.
   Shorter ones can overlap, but a member who asks for hundreds at once gets 503 for some.
 - A chart of more than 200 steps shows the least and greatest depth in each 200th of the run.
 - Whenever the sign-in form is refused, a caller that asks for HTML gets the form again, with a plain
-  sentence on what's wrong. Other callers get JSON, with the same status. A request for a host name
-  that isn't in `HOSTS` always gets JSON, so the form can't be opened there either.
+  sentence on what's wrong. Other callers get JSON, with the same status. A request to a host name
+  that the server doesn't answer to always gets its 421 as JSON.
 - A comparison page says that it has stopped updating while it's cut off from the server's events, or
   if its latest refresh failed. Having been hidden doesn't make it say so.
 - A comparison page holds no connection while its tab is hidden, even if it was opened that way. Once
