@@ -12,7 +12,8 @@ None.
 3. A configuration whose low watermark isn't below its high one is refused. So is a low watermark of
    0, or a high one above the capacity, which makes the smallest capacity 2.
 4. At every step, each item that has arrived is in a queue, in service or finished.
-5. A run that was accepted gets its result, even after a crash, and that result never changes.
+5. A run that was accepted gets its result, even after a crash. Its summary and warnings never
+   change, and nor do its delays once they've been shown.
 6. A run's spreadsheet shows the same run as its summary does, and neither changes, however long ago
    the run was stored.
 7. Nobody else can see or change my pipelines and runs. I share a run by sending its spreadsheet.
@@ -20,13 +21,19 @@ None.
    It never works faster.
 9. Each item that has fallen due is in the source's backlog or has arrived. So a burst that doesn't
    fit in the first queue waits at the source, without limit, and nothing is dropped.
-10. A run is its pipeline's scenario with the watermarks that were asked for, and its report has a
-    summary and a chart for each stage.
+10. A run is its pipeline's scenario with just the service rates, capacities and watermarks that were
+    asked for. Each of its stages is one that a new pipeline could have, and nothing is adjusted to
+    fit. Its report has a summary and a chart for each stage.
 11. Members take turns at the workers, even after a restart or a failed save. Nobody's run waits for
     all of another member's.
 12. A finished run warns of a stage exactly when twice its service rate is above its low watermark in
     that run, and its queue paused whatever feeds it at least once. The page and the replies agree,
     and runs that were stored earlier have their warnings too.
+13. A run's delays are exactly those that its spreadsheet shows, and in each part every item that fell
+    due is counted once, in `items` or `pending`.
+14. A run that was stored without delays stays `finished`, and gets them without anyone asking, even
+    after a crash. That doesn't hold up the server's start, and no new run waits for all of it.
+15. Nothing on the comparison page gives one run's setting as if it were every run's.
 
 ## Other rules
 
@@ -37,9 +44,14 @@ None.
 - A service rate of 0 is allowed, and models a stage that's down.
 - A stage can't save up idle time, or the time that it lost to a full queue, beyond a fraction of one
   item.
+- In a new run, a list or a setting that's `null` counts as left out. An entry of `stages` may give no
+  settings, or the pipeline's own, and the run's row then shows no difference for them.
 - A run stops after its steps, even if items are still on their way.
 - A summary's `pauses.steps` counts the steps that ended with that stage paused. A stage's `pauses`
   are its own, and were caused by the next stage's queue.
+- The unfinished items in a run's row are `end_to_end`'s pending ones, so they include the source's
+  backlog.
+- Runs that were stored without delays get them one at a time, with members taking turns.
 - Anyone who can reach the service may sign up, since it's for a team's trusted network.
 - A member may keep 200 pipelines and 1,000 runs, with 50 in one pipeline. Past that, they get 409.
   Replies that are kept for idempotency keys don't count toward these quotas.
