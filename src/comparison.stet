@@ -2,7 +2,7 @@
 import markup
 import ./chart
 import ./report { Pauses, Report }
-import ./scenario { Stage }
+import ./scenario { Rate, Stage }
 import ./state { Pipeline, Run }
 import ./warnings
 
@@ -59,9 +59,7 @@ fn queue_section(at: Size, stage: Stage, runs: [(Text, Run)]) -> Html {
   figures = runs.filter_map(((_, run)) => queue_figure(at, run, try run.report, top))
   """
     <h2>Queue of {stage.name}</h2>
-    <p>Capacity {stage.capacity.with_commas()}, served at
-    {stage.service_rate.text().without_trailing_zeros()} a step. The charts go from 0 to
-    {top.with_commas()}.</p>
+    <p>The charts go from 0 to {top.with_commas()}.</p>
     <div class="charts">{figures}</div>
     """
 }
@@ -81,7 +79,8 @@ fn queue_figure(at: Size, run: Run, found: Report, top: Int) -> Html {
     <figure><b>{run.name}</b>: <span class="high">high {stage.high_watermark}</span>,
     <span class="low">low {stage.low_watermark}</span>
     {chart.draw(found.charts[at], stage, top)}
-    <figcaption>Peak {summary.peak_depth.with_commas()}, mean {summary.mean_depth.text().with_commas()}.
+    <figcaption>Capacity {stage.capacity.with_commas()}, served at {rate_text(stage.service_rate)} a step.
+    Peak {summary.peak_depth.with_commas()}, mean {summary.mean_depth.text().with_commas()}.
     {caused}{advice}</figcaption></figure>
     """
 }
@@ -90,3 +89,5 @@ fn describe_pauses(feeder: Str, pauses: Pauses) -> Text {
   if pauses.count == 0 { return "Never paused {feeder}." }
   "Paused {feeder} {pauses.count.with_noun("time", "times")}, for {pauses.steps.with_noun("step", "steps")}."
 }
+
+fn rate_text(rate: Rate) -> Text { rate.text().without_trailing_zeros().with_commas() }

@@ -76,3 +76,20 @@ test "the scale has room for a run's high watermark, even if the queue never got
   text = queue_section(0, described.stages[0], [("id", run)]).into_text()
   expect values_after(text, high_line) == ["0"]
 }
+
+test "each chart has its own run's capacity and rate, and the scale has room for every peak" {
+  described = Scenario { ..examples.slow_sink(), steps: 10 }
+  var larger = copy described
+  larger.stages[1] = Stage { ..larger.stages[1], service_rate: 0.25, capacity: 4000 }
+  runs: List<(Text, Run)> = [described, larger].map(scenario => {
+    ("id", Run { name: "run", scenario, report: report.simulate_to_end(scenario) })
+  })
+
+  text = queue_section(1, described.stages[1], runs).into_text()
+  [heading, first, second] =
+    text.split_text("<figure>").list() else panic("there aren't two charts")
+  expect first.contains("Capacity 4, served at 1 a step.") and first.contains("Peak 4,")
+  expect second.contains("Capacity 4,000, served at 0.25 a step.") and second.contains("Peak 5,")
+  expect heading.contains("from 0 to 5.") and values_after(text, high_line) == ["24", "24"]
+  expect not heading.contains("Capacity") and not heading.contains("served")
+}
