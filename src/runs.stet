@@ -14,7 +14,7 @@ import ./scenario { Name, Scenario }
 import ./sheet { Sheet }
 import ./state { database, Run }
 import ./warnings { Warning }
-import ./watermarks
+import ./stage_changes
 import ./workers
 
 pub fn add_routes(edit router: http.Router<Text>) {
@@ -54,14 +54,14 @@ pub fn view(id: Str, run: Run) -> RunView {
   }
 }
 
-data NewRun is Json { name: Name, watermarks: List<watermarks.Change> }
+data NewRun is Json { name: Name, watermarks: List<stage_changes.Change> }
 
 fn create(caller: SignedIn<Text>, request: Request, id: Str, new: NewRun) -> Response {
   run_id = new_id(access.newest_run_id(database.state(), access.viewer_for(caller), id))
   response = database.write(request, caller, (state, tx) => {
     viewer = access.writer_for(tx)
     pipeline = access.pipeline(state, viewer, id)
-    scenario = watermarks.apply(pipeline.scenario, new.watermarks) catch e { fail explain(e) }
+    scenario = stage_changes.apply(pipeline.scenario, new.watermarks) catch e { fail explain(e) }
     run = Run { name: new.name, scenario }
     state.add_run(viewer, id, run_id, run)
     Created(view(run_id, run)).respond()
@@ -71,7 +71,7 @@ fn create(caller: SignedIn<Text>, request: Request, id: Str, new: NewRun) -> Res
   response
 }
 
-fn explain(refused: watermarks.Refused) -> error.Error {
+fn explain(refused: stage_changes.Refused) -> error.Error {
   problem = match refused.reason {
     :unknown_stage => error.bad_request("the pipeline has no stage with that name")
     :repeated_stage => error.bad_request("that stage is listed twice")
