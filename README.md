@@ -1,8 +1,8 @@
 # Pipeline Backpressure Simulator
 
 An HTTP service that shows how a slow stage pushes back on the stages before it. Describe a
-pipeline's stages and arrivals, try other watermarks, compare the runs on a page, and download each
-one as a spreadsheet.
+pipeline's stages and arrivals, try other rates, capacities and watermarks, compare the runs on a
+page, and download each one as a spreadsheet.
 
 ## Running it
 
@@ -31,14 +31,22 @@ Sign up, and describe a pipeline. Its first run, named "baseline", starts in the
         {"name": "store", "service_rate": 6.5, "capacity": 100, "high_watermark": 80, "low_watermark": 30}
       ]}}'
 
-With the `id` in that reply as `$PIPELINE`, try other watermarks. With the `id` in the next as `$RUN`,
+With the `id` in that reply as `$PIPELINE`, try other settings. With the `id` in the next as `$RUN`,
 read the run's summary and download its spreadsheet.
+
+    curl -b cookies 127.0.0.1:8080/pipelines/$PIPELINE/runs --json '{"name": "faster",
+      "stages": [{"stage": "store", "service_rate": 10}]}'
 
     curl -b cookies 127.0.0.1:8080/pipelines/$PIPELINE/runs --json '{"name": "narrow",
       "watermarks": [{"stage": "store", "high_watermark": 60, "low_watermark": 50}]}'
 
     curl -b cookies 127.0.0.1:8080/pipelines/$PIPELINE/runs/$RUN
     curl -b cookies -OJ 127.0.0.1:8080/pipelines/$PIPELINE/runs/$RUN/sheet.csv
+
+A new run gives either `stages` or `watermarks`. An entry of `stages` may have any of `service_rate`,
+`capacity`, `high_watermark` and `low_watermark`, and one of `watermarks` has just the last two.
+Whatever is left out is the pipeline's. If a stage is unknown, is named twice or would become one that
+a new pipeline couldn't have, the answer is 400, and its `field` begins with that entry.
 
 To compare the runs, open http://127.0.0.1:8080 in a browser, sign in and choose the pipeline. The
 page updates itself as runs finish. While its tab is hidden it holds no connection, and it catches up
@@ -49,7 +57,7 @@ when it's shown.
 | `POST /join`, `/login`, `/logout`, `DELETE /me` | Accounts |
 | `POST`, `GET /pipelines` | Adds a pipeline, or lists yours |
 | `GET`, `DELETE /pipelines/:id` | A pipeline with its runs |
-| `POST /pipelines/:id/runs` | Adds a run. Stages that it doesn't name keep the pipeline's watermarks |
+| `POST /pipelines/:id/runs` | Adds a run, with other `stages` or `watermarks` |
 | `GET`, `DELETE /pipelines/:id/runs/:run_id` | A run, which is `waiting`, or `finished` with a `summary` and `warnings` |
 | `GET /pipelines/:id/runs/:run_id/sheet.csv` | Its spreadsheet |
 | `GET /pipelines/:id/comparison` | The comparison page |
@@ -116,11 +124,11 @@ Proved of a run's report:
   its summary counts. That the replies and the page show them is only tested.
 
 Proved of the service, assuming that the library's sign-in and store work:
-- Applying other watermarks gives each named stage the ones that were asked for, and changes nothing
-  else. It's refused exactly if a stage is unknown or named twice, or a high watermark is above its
-  capacity. That the route passes on what was sent is only tested.
-- A new run differs from its pipeline only in its watermarks. No change edits a pipeline's or a run's
-  scenario, or a result once it's stored.
+- Applying other settings gives each named stage the ones that were asked for, and changes nothing
+  else. It's refused exactly if a stage is unknown or named twice, or wouldn't have 1 ≤ low watermark
+  < high watermark ≤ capacity. That the route passes on what was sent is only tested.
+- A new run differs from its pipeline only in its stages' rates, capacities and watermarks. No change
+  edits a pipeline's or a run's scenario, or a result once it's stored.
 - A change touches only the pipelines and runs of the member that it's made for.
 - Looking up a pipeline or a run by its id gives the same row, or the same refusal, whatever other
   members have stored. The proof doesn't cover lists, or the rest of a reply.

@@ -13,6 +13,31 @@ pub fn slow_sink() -> Scenario {
   }
 }
 
+// The README's pipeline, whose last stage falls behind in each of three bursts.
+pub fn ingest() -> Scenario {
+  burst = Burst { start: 30, length: 20, extra_rate: 16, period: 200 }
+  Scenario {
+    steps: 600,
+    arrivals: Arrivals { rate: 4, bursts: [burst] },
+    stages: [
+      Stage {
+        name: "parse",
+        service_rate: 15,
+        capacity: 200,
+        high_watermark: 160,
+        low_watermark: 80,
+      },
+      Stage {
+        name: "store",
+        service_rate: 6.5,
+        capacity: 100,
+        high_watermark: 80,
+        low_watermark: 30,
+      },
+    ],
+  }
+}
+
 type Small = Int where 0 <= it <= 5
 type Tenths = Int where 0 <= it <= 60
 type Thousandths = Int where 0 <= it <= 99

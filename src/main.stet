@@ -3,7 +3,7 @@
 // - Bad watermarks are refused: the `where` clauses on scenario.Stage.
 // - Capacities, watermarks and the count of items: the claims in queue.stet and simulation.stet.
 // - Service rates and arrivals: the claims in station.stet, source.stet and simulation.stet.
-// - A run has its pipeline's stages and the watermarks that were asked for: the claims in
+// - A run has its pipeline's stages and the settings that were asked for: the claims in
 //   stage_changes.stet, and `State.rules`.
 // - A sheet shows the run that was summarized: sheet.tests, and for old runs pinned.tests.
 // - Each run gets its result: the sweep in workers.stet. It never changes: `State.rules`.

@@ -457,6 +457,143 @@ test "a warning is for the stage whose queue caused the pause" with scenarios {
   })
 }
 
+fn try_stages(client: TestClient, id: Str, name: Str, entries: Str) -> Reply {
+  client.post("/pipelines/{id}/runs", "\{\"name\":{json.quote(name)},\"stages\":[{entries}]}")
+}
+
+test "a run may try another rate or capacity, and its warnings go by its own" with scenarios {
+  with_server(() => {
+    ann = sign_up("ann")
+    id = add_finished(ann, examples.ingest())
+    _ = try_stages(ann, id, "larger", `{"stage":"parse","capacity":400,"high_watermark":320}`)
+    _ = try_stages(ann, id, "smaller", `{"stage":"store","capacity":80}`)
+    _ = try_stages(ann, id, "at 41", `{"stage":"parse","service_rate":41}`)
+    _ = try_stages(ann, id, "at 40", `{"stage":"parse","service_rate":40}`)
+    _ = try_stages(ann, id, "same", "")
+
+    shown = when_finished(ann, id)
+    var larger = examples.ingest()
+    larger.stages[0] = stage_of("parse", 15, capacity: 400, high: 320, low: 80)
+    expect shown.json_at("runs.1.scenario") == json.encode(larger)
+    expect shown.int_at("runs.1.summary.stages.0.peak_depth") == 250
+    expect shown.int_at("runs.1.summary.source.pauses.count") == 0
+    expect shown.int_at("runs.2.summary.stages.1.peak_depth") == 80
+    expect_warnings(ann, id, 3, ["parse"])
+    expect_warnings(ann, id, 4, [])
+    expect shown.json_at("runs.5.scenario") == json.encode(examples.ingest())
+    expect shown.json_at("runs.5.summary") == shown.json_at("runs.0.summary")
+  })
+}
+
+test "a bad entry of stages is refused, with its place and the reason" with scenarios {
+  with_server(() => {
+    ann = sign_up("ann")
+    id = add_finished(ann, examples.ingest())
+    for (entries, field, reason) in [
+      (`{"stage":"store","capacity":79}`, "stages[0]", "can't be above the capacity"),
+      (`{"stage":"store","low_watermark":80}`, "stages[0]", "must be below the high watermark"),
+      (`{"stage":"store","low_watermark":0}`, "stages[0]", "must be at least 1"),
+      (`{"stage":"store","service_rate":1000001}`, "stages[0].service_rate", "1000000"),
+      (`{"stage":"store","service_rate":0.0001}`, "stages[0].service_rate", "3 digits"),
+      (`{"stage":"store","capacity":1000000001}`, "stages[0].capacity", "1000000000"),
+      (`{"stage":"parse"},{"stage":"store","capacity":-1}`, "stages[1].capacity", "1000000000"),
+      (`{"stage":"store","name":"sink"}`, "stages[0].name", "field"),
+      (`{"stage":"store","capacity":90},{"stage":"store"}`, "stages[1]", "listed twice"),
+      (`{"stage":"load","capacity":90}`, "stages[0]", "no stage with that name"),
+    ] {
+      reply = try_stages(ann, id, "bad", entries)
+      expect reply.status() == 400 and reply.text_at("field") == field and reply.contains(reason)
+    }
+
+    expect ann.get("/pipelines/{id}").int_at("runs.size") == 1
+  })
+}
+
+test "a run needs just one of the two lists, and watermarks can't give sizes" with scenarios {
+  with_server(() => {
+    ann = sign_up("ann")
+    id = add_finished(ann, examples.ingest())
+    for body in [
+      `{"name":"both","stages":[],"watermarks":[]}`,
+      `{"name":"neither"}`,
+      `{"name":"neither","stages":null}`,
+      `{"name":"half","watermarks":[{"stage":"store","high_watermark":60}]}`,
+      `{"name":"more","watermarks":[{"stage":"store","high_watermark":60,"low_watermark":9,"capacity":90}]}`,
+    ] {
+      expect ann.post("/pipelines/{id}/runs", body).status() == 400
+    }
+
+    expect ann.get("/pipelines/{id}").int_at("runs.size") == 1
+  })
+}
+
+// Settings near those of `slow_sink`'s stages, so that some fit and some don't.
+type Setting = Int where 0 <= it <= 7
+data Entry { is_store: Bool, rate: Setting?, capacity: Setting?, high: Setting?, low: Setting? }
+type Entries = List<Entry> where it.size <= 3
+type Tries = List<Entries> where it.size <= 6
+
+fn Entry.as_json(self) -> Text {
+  var entry = json.object().put("stage", if @is_store { "store" } else { "parse" })
+  if @rate is some(rate) { entry = entry.put("service_rate", rate) }
+  if @capacity is some(capacity) { entry = entry.put("capacity", capacity) }
+  if @high is some(high) { entry = entry.put("high_watermark", high) }
+  if @low is some(low) { entry = entry.put("low_watermark", low) }
+  entry.finish()
+}
+
+// Returns none if a new pipeline with that stage would be refused as it's read.
+fn Entry.model_on(self, stage: Stage) -> Stage? {
+  described = json.object()
+    .put("name", stage.name)
+    .put("service_rate", @rate.map(rate => Rate.units(rate * 1000)) else stage.service_rate)
+    .put("capacity", @capacity else stage.capacity)
+    .put("high_watermark", @high else stage.high_watermark)
+    .put("low_watermark", @low else stage.low_watermark)
+  text = "\{\"steps\":1,\"arrivals\":\{\"rate\":0},\"stages\":[{described.finish()}]}"
+  json.try_decode<Scenario>(text).map(read_back => copy read_back.stages[0])
+}
+
+test "each run is its pipeline with just the settings that it asked for, or is refused" (
+  tries: Tries,
+) with scenarios {
+  set_time_limit(2m)
+  with_server(() => {
+    ann = sign_up("ann")
+    id = add_finished(ann, examples.slow_sink())
+    var accepted: List<Scenario> = [examples.slow_sink()]
+    for entries in tries {
+      var wanted = examples.slow_sink(), named = Set<Int>(), bad = List<Int>()
+      for position, entry in entries {
+        at = if entry.is_store { 1 } else { 0 }
+        if not named.has(at) and entry.model_on(wanted.stages[at]) is some(stage) {
+          wanted.stages[at] = stage
+        } else {
+          bad.push(position)
+        }
+
+        named.add(at)
+      }
+
+      reply = try_stages(ann, id, "another", entries.map(entry => entry.as_json()).join(","))
+      if bad.first() is some(position) {
+        expect reply.status() == 400 and reply.text_at("field") == "stages[{position}]"
+      } else {
+        expect reply.status() == 201
+        accepted.push(wanted)
+      }
+    }
+
+    shown = when_finished(ann, id)
+    expect shown.json_at("scenario") == json.encode(examples.slow_sink())
+    expect shown.int_at("runs.size") == accepted.size
+    for at, scenario in accepted {
+      expect shown.json_at("runs.{at}.scenario") == json.encode(scenario)
+      expect shown.json_at("runs.{at}.summary") == summary_json(scenario)
+    }
+  })
+}
+
 // This takes the pauses from the spreadsheet, so that it doesn't share the summary's bookkeeping.
 fn stages_to_warn_of(scenario: Scenario) -> List<Text> {
   columns = columns_of(scenario)
@@ -893,6 +1030,13 @@ fn set_up_customer(name: Str) -> Customer {
   (owner, spare) = (sign_up(name), log_in(name))
   id = owner.post("/pipelines", pipeline_json(name).replace("parse", name)).text_at("id")
   _ = owner.post("/pipelines/{id}/runs", run_json(name, "store", 2, 1))
+  _ = try_stages(
+    owner,
+    id,
+    name,
+    `{"stage":"store","service_rate":2,"capacity":9,"high_watermark":8,"low_watermark":3}`,
+  )
+
   Customer { people: [owner], leavers: [(spare, spare.new_request("POST", "/logout", ""))] }
 }
 
@@ -945,7 +1089,7 @@ test "deleting an account deletes its pipelines and runs, and nobody else's" wit
 
     expect ann.delete("/me").status() == 204
     expect becomes_true(1m, () => scenarios.stored_rows("pipelines").size == 1)
-    expect scenarios.stored_rows("runs").size == 2
+    expect scenarios.stored_rows("runs").size == 3
     expect bo.get("/pipelines/{id}").body == before
   })
 }

@@ -14,7 +14,7 @@ import ./scenario { Name, Scenario }
 import ./sheet { Sheet }
 import ./state { database, Run }
 import ./warnings { Warning }
-import ./stage_changes
+import ./stage_changes { Change, Watermarks }
 import ./workers
 
 pub fn add_routes(edit router: http.Router<Text>) {
@@ -54,14 +54,27 @@ pub fn view(id: Str, run: Run) -> RunView {
   }
 }
 
-data NewRun is Json { name: Name, watermarks: List<stage_changes.Change> }
+data NewRun is Json { name: Name, stages: List<Change>?, watermarks: List<Watermarks>? }
+
+// The changes that it asks for, with the name of the list that they came in.
+fn NewRun.changes(self) -> (Text, List<Change>) {
+  match (@stages, @watermarks) {
+    (some(changes), none) => ("stages", changes)
+    (none, some(marks)) => ("watermarks", marks.map(it => it.as_change()))
+    else => fail error.bad_request("give either stages or watermarks, and not both")
+  }
+}
 
 fn create(caller: SignedIn<Text>, request: Request, id: Str, new: NewRun) -> Response {
+  (list_name, changes) = new.changes()
   run_id = new_id(access.newest_run_id(database.state(), access.viewer_for(caller), id))
   response = database.write(request, caller, (state, tx) => {
     viewer = access.writer_for(tx)
     pipeline = access.pipeline(state, viewer, id)
-    scenario = stage_changes.apply(pipeline.scenario, new.watermarks) catch e { fail explain(e) }
+    scenario = stage_changes.apply(pipeline.scenario, changes) catch e {
+      fail explain(e, list_name)
+    }
+
     run = Run { name: new.name, scenario }
     state.add_run(viewer, id, run_id, run)
     Created(view(run_id, run)).respond()
@@ -71,14 +84,17 @@ fn create(caller: SignedIn<Text>, request: Request, id: Str, new: NewRun) -> Res
   response
 }
 
-fn explain(refused: stage_changes.Refused) -> error.Error {
+fn explain(refused: stage_changes.Refused, list_name: Str) -> error.Error {
   problem = match refused.reason {
     :unknown_stage => error.bad_request("the pipeline has no stage with that name")
     :repeated_stage => error.bad_request("that stage is listed twice")
+    :low_not_below_high => error.bad_request("the low watermark must be below the high watermark")
+    :low_is_zero =>
+      error.bad_request("the low watermark must be at least 1, since no queue falls below 0")
     :above_capacity => error.bad_request("the high watermark can't be above the capacity")
   }
 
-  error.with_field(problem, "watermarks[{refused.position}]")
+  error.with_field(problem, "{list_name}[{refused.position}]")
 }
 
 fn show(caller: SignedIn<Text>, request: Request, id: Str, run_id: Str) -> RunView {

@@ -45,16 +45,12 @@ pub data Scenario { steps: Steps, arrivals: Arrivals, stages: Stages }
 
 pub Scenario is Json
 
-// Whether the two are the same apart from their watermarks, so that their runs can be compared.
+// Whether the two are the same apart from their stages' settings, so that runs can be compared.
 pub fn Scenario.is_comparable_to(self, other: Scenario) -> Bool {
   @steps == other.steps
     and @arrivals == other.arrivals
     and @stages.size == other.stages.size
-    and every at, stage in @stages {
-      stage.name == other.stages[at].name
-        and stage.service_rate == other.stages[at].service_rate
-        and stage.capacity == other.stages[at].capacity
-    }
+    and every at, stage in @stages { stage.name == other.stages[at].name }
 }
 
 fn has_distinct_names(stages: [Stage]) -> Bool {

@@ -1,19 +1,38 @@
-// Other watermarks to try on a scenario.
+// Other settings to try on a scenario's stages.
 import json { Json }
-import ./scenario { Items, Name, Scenario, Stage }
+import ./scenario { Items, Name, Rate, Scenario, Stage }
 
-// New watermarks for the queue of the stage with this name.
-pub data Change { stage: Name, high_watermark: Items, low_watermark: Items }
-  where low_watermark < high_watermark, "the low watermark must be below the high watermark",
-    1 <= low_watermark, "the low watermark must be at least 1, since no queue falls below 0"
+// New settings for the stage with this name. It keeps any that are left out.
+pub data Change {
+  stage: Name,
+  service_rate: Rate? = none,
+  capacity: Items? = none,
+  high_watermark: Items? = none,
+  low_watermark: Items? = none,
+}
 
 pub Change is Json
 
+// A change that has to give both watermarks, and can't give anything else.
+pub data Watermarks { stage: Name, high_watermark: Items, low_watermark: Items }
+  where low_watermark < high_watermark, "the low watermark must be below the high watermark",
+    1 <= low_watermark, "the low watermark must be at least 1, since no queue falls below 0"
+
+pub Watermarks is Json
+
+pub fn Watermarks.as_change(self) -> Change {
+  claim result.stage == @stage and result.service_rate is none and result.capacity is none
+  claim result.high_watermark == some(@high_watermark)
+  claim result.low_watermark == some(@low_watermark)
+
+  Change { stage: @stage, high_watermark: @high_watermark, low_watermark: @low_watermark }
+}
+
 // `position` is that of the change in its list.
 pub data Refused { position: Int, reason: Reason }
-pub type Reason = unknown_stage | repeated_stage | above_capacity
+pub type Reason = unknown_stage | repeated_stage | low_not_below_high | low_is_zero | above_capacity
 
-// Returns the scenario with these changes. Stages that they don't name keep their watermarks.
+// Returns the scenario with these changes, and no others.
 pub fn apply(scenario: Scenario, changes: [Change]) -> Scenario {
   claim if succeeds {
     result.steps == scenario.steps
@@ -22,10 +41,10 @@ pub fn apply(scenario: Scenario, changes: [Change]) -> Scenario {
   }
 
   claim if succeeds {
-    every at, stage in scenario.stages { differs_only_in_watermarks(stage, result.stages[at]) }
+    every at, stage in scenario.stages { result.stages[at].name == stage.name }
   }
 
-  // Each stage gets the watermarks that were asked for, and one that isn't named keeps its own.
+  // Each stage gets the settings that were asked for, and keeps the rest.
   claim if succeeds {
     every at, stage in scenario.stages { is_as_asked(stage, result.stages[at], changes) }
   }
@@ -36,8 +55,7 @@ pub fn apply(scenario: Scenario, changes: [Change]) -> Scenario {
   var stages = copy scenario.stages
   for position, change in changes {
     invariant every at, stage in scenario.stages {
-      differs_only_in_watermarks(stage, stages[at])
-        and is_as_asked(stage, stages[at], changes[..position])
+      stages[at].name == stage.name and is_as_asked(stage, stages[at], changes[..position])
     }
 
     invariant every done in 0..position { fits(scenario, changes, done) }
@@ -48,38 +66,44 @@ pub fn apply(scenario: Scenario, changes: [Change]) -> Scenario {
       fail Refused { position, reason: :repeated_stage }
     }
 
-    if change.high_watermark > stages[at].capacity {
-      fail Refused { position, reason: :above_capacity }
-    }
-
-    stages[at] = Stage {
-      ..stages[at],
-      high_watermark: change.high_watermark,
-      low_watermark: change.low_watermark,
-    }
+    stages[at] = change.applied_to(stages[at]) catch reason { fail Refused { position, reason } }
   }
 
   Scenario { ..scenario, stages }
 }
 
-spec fn differs_only_in_watermarks(a: Stage, b: Stage) -> Bool {
-  a.name == b.name and a.service_rate == b.service_rate and a.capacity == b.capacity
+fn Change.applied_to(self, stage: Stage) -> Stage {
+  service_rate = @service_rate else stage.service_rate
+  capacity = @capacity else stage.capacity
+  high_watermark = @high_watermark else stage.high_watermark
+  low_watermark = @low_watermark else stage.low_watermark
+  if low_watermark >= high_watermark { fail Reason.low_not_below_high }
+  if low_watermark == 0 { fail Reason.low_is_zero }
+  if high_watermark > capacity { fail Reason.above_capacity }
+  Stage { name: stage.name, service_rate, capacity, high_watermark, low_watermark }
 }
 
 spec fn is_as_asked(before: Stage, after: Stage, changes: [Change]) -> Bool {
   is_named = any change in changes { change.stage == before.name }
   (is_named or after == before) and every change in changes {
     if change.stage == before.name {
-      after.high_watermark == change.high_watermark and after.low_watermark == change.low_watermark
+      after.service_rate == (change.service_rate else before.service_rate)
+        and after.capacity == (change.capacity else before.capacity)
+        and after.high_watermark == (change.high_watermark else before.high_watermark)
+        and after.low_watermark == (change.low_watermark else before.low_watermark)
     }
   }
 }
 
-// Whether a change names a stage that has room for its watermarks, and is the first to name it.
+// Whether a change is the first to name a stage, and leaves it as a new pipeline's could be.
 spec fn fits(scenario: Scenario, changes: [Change], position: Int) -> Bool {
   change = changes.get(position) else return false
   is_first = every earlier in 0..position { changes[earlier].stage != change.stage }
   is_first and any stage in scenario.stages {
-    stage.name == change.stage and change.high_watermark <= stage.capacity
+    stage.name == change.stage
+      and 1
+        <= (change.low_watermark else stage.low_watermark)
+        < (change.high_watermark else stage.high_watermark)
+        <= (change.capacity else stage.capacity)
   }
 }

@@ -20,6 +20,9 @@ test "a change that doesn't fit the scenario is refused" {
     (change("Store", 3, 1), Reason.unknown_stage),
     (change("parse", 3, 1), Reason.repeated_stage),
     (change("store", 5, 1), Reason.above_capacity),
+    (Change { stage: "store", capacity: 3 }, Reason.above_capacity),
+    (Change { stage: "store", high_watermark: 2 }, Reason.low_not_below_high),
+    (Change { stage: "store", low_watermark: 0 }, Reason.low_is_zero),
   ] {
     expect apply(examples.slow_sink(), [change("parse", 2, 1), bad]) fails e
       and e == Refused { position: 1, reason }

@@ -141,7 +141,7 @@ pub State is saved_state.Stored {
     })
 
     kept_runs_match =
-      tx.keeps_rule("a run differs from its pipeline only in its watermarks", runs_match)
+      tx.keeps_rule("a run differs from its pipeline only in its stages' settings", runs_match)
     proved require kept_runs_match
 
     reports_fit = runs.all_changes(before.runs, (_, _, new_row) => {

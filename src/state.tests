@@ -81,24 +81,24 @@ test "a run changes only by getting its report, once" {
   }
 }
 
-// Scenarios that each differ from the pipeline's in one way other than their watermarks.
+// Scenarios that each differ from the pipeline's in one way other than their stages' settings.
 fn other_scenarios() -> List<Scenario> {
-  var others = List.filled(8, examples.slow_sink())
+  var others = List.filled(6, examples.slow_sink())
   others[0].steps = 7
   others[1].arrivals.rate = 1
   others[2].stages = [others[2].stages[0]]
   others[3].stages = others[3].stages + [Stage { ..others[3].stages[0], name: "extra" }]
   others[4].stages = others[4].stages.reversed()
   others[5].stages[1] = Stage { ..others[5].stages[1], name: "renamed" }
-  others[6].stages[1] = Stage { ..others[6].stages[1], service_rate: 1.001 }
-  others[7].stages[1] = Stage { ..others[7].stages[1], capacity: 5 }
   others
 }
 
-fn with_other_watermarks() -> Scenario {
-  var scenario = examples.slow_sink()
-  scenario.stages[1] = Stage { ..scenario.stages[1], high_watermark: 2, low_watermark: 1 }
-  scenario
+fn with_other_settings() -> List<Scenario> {
+  var others = List.filled(3, examples.slow_sink())
+  others[0].stages[1] = Stage { ..others[0].stages[1], high_watermark: 2, low_watermark: 1 }
+  others[1].stages[1] = Stage { ..others[1].stages[1], service_rate: 1.001 }
+  others[2].stages[1] = Stage { ..others[2].stages[1], capacity: 5 }
+  others
 }
 
 fn save_pipeline(name: Name, scenario: Scenario) -> Text {
@@ -113,13 +113,17 @@ fn save_run(id: Str, run: Run) -> Text {
 test "a pipeline's scenario never changes" {
   rule = "a pipeline's scenario never changes"
   expect save_pipeline("renamed", examples.slow_sink()) == "allowed"
-  expect save_pipeline("ingest", with_other_watermarks()) == rule
-  for other in other_scenarios() { expect save_pipeline("ingest", other) == rule }
+  for other in with_other_settings() + other_scenarios() {
+    expect save_pipeline("ingest", other) == rule
+  }
 }
 
-test "a run differs from its pipeline only in its watermarks" {
-  rule = "a run differs from its pipeline only in its watermarks"
-  expect save_run("new", Run { name: "tight", scenario: with_other_watermarks() }) == "allowed"
+test "a run differs from its pipeline only in its stages' settings" {
+  rule = "a run differs from its pipeline only in its stages' settings"
+  for other in with_other_settings() {
+    expect save_run("new", Run { name: "other", scenario: other }) == "allowed"
+  }
+
   for other in other_scenarios() {
     expect save_run("new", Run { name: "other", scenario: other }) == rule
   }
