@@ -2,7 +2,7 @@
 import markup
 import ./chart
 import ./report { Pauses, Report }
-import ./scenario { Rate, Stage }
+import ./scenario { Rate, Scenario, Stage }
 import ./state { Pipeline, Run }
 import ./warnings
 
@@ -10,13 +10,14 @@ import ./warnings
 pub fn render(id: Str, pipeline: Pipeline, runs: [(Text, Run)]) -> Html {
   var queues = List<Html>()
   for at, stage in pipeline.scenario.stages { queues.push(queue_section(at, stage, runs)) }
-  rows = runs.map(((run_id, run)) => run_row(id, run_id, run))
+  rows = runs.map(((run_id, run)) => run_row(id, pipeline.scenario, run_id, run))
   """
     <h1>{pipeline.name}</h1>
     <p>Each run lasts {pipeline.scenario.steps.with_noun("step", "steps")}. The dashed lines are the
     <span class="high">high</span> and <span class="low">low</span> watermarks.</p>
     <table>
-    <tr><th>Run</th><th>Arrived</th><th>Finished</th><th>Peak source backlog</th><th>Final source
+    <tr><th>Run</th><th class="changes">Changed from the pipeline</th>
+    <th>Arrived</th><th>Finished</th><th>Peak source backlog</th><th>Final source
     backlog</th><th>Pauses</th><th></th></tr>
     {rows}
     </table>
@@ -24,9 +25,11 @@ pub fn render(id: Str, pipeline: Pipeline, runs: [(Text, Run)]) -> Html {
     """
 }
 
-fn run_row(id: Str, run_id: Str, run: Run) -> Html {
-  summary =
-    run.report?.summary else return "<tr><td>{run.name}</td><td colspan='6'>Simulating…</td></tr>"
+// `described` is the pipeline's scenario.
+fn run_row(id: Str, described: Scenario, run_id: Str, run: Run) -> Html {
+  changes = describe_changes(described, run.scenario)
+  heading: Html = "<td>{run.name}</td><td class='changes'>{changes}</td>"
+  summary = run.report?.summary else return "<tr>{heading}<td colspan='6'>Simulating…</td></tr>"
 
   pauses = summary.source.pauses.count + summary.stages.sum(stage => stage.pauses.count)
   figures = [
@@ -45,7 +48,29 @@ fn run_row(id: Str, run_id: Str, run: Run) -> Html {
     "<strong class='warning'>Step may be too long</strong> "
   }
 
-  "<tr><td>{run.name}</td>{cells}<td>{mark}{link}</td></tr>"
+  "<tr>{heading}{cells}<td>{mark}{link}</td></tr>"
+}
+
+// A line for each stage whose settings in a run aren't the pipeline's.
+fn describe_changes(described: Scenario, tried: Scenario) -> Html {
+  if tried == described { return "Nothing" }
+
+  var lines = List<Html>()
+  for at, was in described.stages {
+    now = tried.stages[at]
+    if now == was { continue }
+    changes = [
+      ("service rate", rate_text(was.service_rate), rate_text(now.service_rate)),
+      ("capacity", was.capacity.with_commas(), now.capacity.with_commas()),
+      ("high watermark", was.high_watermark.with_commas(), now.high_watermark.with_commas()),
+      ("low watermark", was.low_watermark.with_commas(), now.low_watermark.with_commas()),
+    ]
+      .filter(((_, before, after)) => before != after)
+      .map(((setting, before, after)) => "{setting} from {before} to {after}")
+    lines.push("<div>{was.name}: {changes.join(", ")}</div>")
+  }
+
+  "{lines}"
 }
 
 // One stage's queue in each finished run, all on one scale.

@@ -13,7 +13,8 @@ fn rendered() -> Text {
 
 test "a finished run has its figures, a link to its sheet and a chart of each queue" {
   text = rendered()
-  expect text.contains("<td>&lt;b&gt;first</td><td>16</td><td>6</td><td>4</td><td>0</td><td>4</td>")
+  heading = "<td>&lt;b&gt;first</td><td class='changes'>Nothing</td>"
+  expect text.contains("{heading}<td>16</td><td>6</td><td>4</td><td>0</td><td>4</td>")
   expect text.contains("/pipelines/p/runs/r1/sheet.csv") and text.count("<svg") == 2
 }
 
@@ -65,7 +66,9 @@ test "the runs of one queue share a scale, and each has its own watermarks" {
 test "a run's row has both the peak backlog and the final one" {
   scenario = Scenario { ..examples.slow_sink(), steps: 4 }
   run = Run { name: "short", scenario, report: report.simulate_to_end(scenario) }
-  expect run_row("p", "r", run).into_text().contains("<td>14</td><td>0</td><td>4</td><td>2</td>")
+  expect run_row("p", scenario, "r", run)
+    .into_text()
+    .contains("<td>14</td><td>0</td><td>4</td><td>2</td>")
 }
 
 test "the scale has room for a run's high watermark, even if the queue never got there" {
@@ -92,4 +95,25 @@ test "each chart has its own run's capacity and rate, and the scale has room for
   expect second.contains("Capacity 4,000, served at 0.25 a step.") and second.contains("Peak 5,")
   expect heading.contains("from 0 to 5.") and values_after(text, high_line) == ["24", "24"]
   expect not heading.contains("Capacity") and not heading.contains("served")
+}
+
+test "a run's row has just the settings that differ, whether or not it has finished" {
+  var described = examples.ingest()
+  described.stages[0] = Stage { ..described.stages[0], name: "<i>parse" }
+  var tried = copy described
+  tried.stages[1] = Stage { ..tried.stages[1], service_rate: 10 }
+  store = "<div>store: service rate from 6.5 to 10</div>"
+  expect describe_changes(described, tried).into_text() == store
+
+  tried.stages[0] = Stage {
+    ..tried.stages[0],
+    capacity: 4000,
+    high_watermark: 320,
+    low_watermark: 9,
+  }
+
+  parse = "<div>&lt;i&gt;parse: capacity from 200 to 4,000, high watermark from 160 to 320, low watermark from 80 to 9</div>"
+  found: Report? = if each(true, false) { report.simulate_to_end(tried) } else { none }
+  row = run_row("p", described, "r", Run { name: "tried", scenario: tried, report: found })
+  expect row.into_text().contains("<td>tried</td><td class='changes'>{parse}{store}</td>")
 }
