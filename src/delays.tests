@@ -1,0 +1,82 @@
+// A part as the ticket writes one, with a dash for a figure that's left out.
+pub fn figures(part: Part) -> Text {
+  mean = part.mean.map(found => found.text()) else "-"
+  rest = [part.p50, part.p95, part.p99, part.max, some(part.pending), part.oldest_pending]
+  "{part.items} {mean} {rest.map(figure => figure.map(found => "{found}") else "-").join(" ")}"
+}
+
+// The first step that ends with a total of `item` or more.
+fn step_of(totals: [Int], item: Int) -> Int? {
+  totals.find_where(total => total >= item).map(row => row + 1)
+}
+
+// Follows one item at a time, as the rule is worded.
+pub fn model(due: [Int], reached: [Int]) -> Part {
+  var delays = List<Int>(), ages = List<Int>()
+  for item in 1..=due[due.size - 1] {
+    fell_due = step_of(due, item) else panic("it's within the last total")
+    match step_of(reached, item) {
+      some(step) => delays.push(step - fell_due)
+      none => ages.push(due.size - fell_due)
+    }
+  }
+
+  Part {
+    items: delays.size,
+    mean: if delays.is_empty() {
+      none
+    } else {
+      MeanDelay.units(100 * delays.sum()).div(delays.size, :half_even)
+    },
+    p50: least_covering(delays, 50),
+    p95: least_covering(delays, 95),
+    p99: least_covering(delays, 99),
+    max: delays.max(),
+    pending: ages.size,
+    oldest_pending: ages.first(),
+  }
+}
+
+fn least_covering(delays: [Int], percent: Int) -> Int? {
+  Set.of(delays)
+    .filter(limit => 100 * delays.count(delay => delay <= limit) >= percent * delays.size)
+    .keys()
+    .min()
+}
+
+type Batch = Int where 0 <= it <= 40
+data Step { falling_due: Batch, room: Batch }
+
+test "any totals give the figures that following each item does" (first: Step, rest: List<Step>) {
+  var due = List<Int>(), reached = List<Int>(), due_so_far = 0, reached_so_far = 0
+  for step in [first] + rest {
+    due_so_far += step.falling_due
+    reached_so_far = min(reached_so_far + step.room, due_so_far)
+    due.push(due_so_far)
+    reached.push(reached_so_far)
+  }
+
+  expect measure(due, reached) == model(due, reached)
+}
+
+test "a figure is left out if no item has one" {
+  expect figures(measure([0, 0], [0, 0])) == "0 - - - - - 0 -"
+  expect figures(measure([0, 3, 4], [0, 0, 0])) == "0 - - - - - 4 1"
+  expect figures(measure([2, 3], [2, 2])) == "2 0.00 0 0 0 0 1 0"
+}
+
+test "a mean's halves go to the even hundredth" {
+  expect figures(measure([8, 8], [7, 8])) == "8 0.12 0 1 1 1 0 -"
+  expect figures(measure([8, 8], [5, 8])) == "8 0.38 0 1 1 1 0 -"
+}
+
+test "a percentile takes exactly its share of the items, however many there are" {
+  n = each(1, 10_000_000_000)
+  due = List.filled(4, 100 * n)
+  just_enough = measure(due, [50 * n, 95 * n, 99 * n, 100 * n])
+  expect [just_enough.p50, just_enough.p95, just_enough.p99] == [some(0), some(1), some(2)]
+  expect just_enough.max == some(3)
+
+  one_short = measure(due, [50 * n - 1, 95 * n - 1, 99 * n - 1, 100 * n])
+  expect [one_short.p50, one_short.p95, one_short.p99] == [some(1), some(2), some(3)]
+}
