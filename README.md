@@ -58,7 +58,7 @@ when it's shown.
 | `POST`, `GET /pipelines` | Adds a pipeline, or lists yours |
 | `GET`, `DELETE /pipelines/:id` | A pipeline with its runs |
 | `POST /pipelines/:id/runs` | Adds a run, with other `stages` or `watermarks` |
-| `GET`, `DELETE /pipelines/:id/runs/:run_id` | A run, which is `waiting`, or `finished` with a `summary` and `warnings` |
+| `GET`, `DELETE /pipelines/:id/runs/:run_id` | A run, which is `waiting`, or `finished` with a `summary`, `delays` and `warnings` |
 | `GET /pipelines/:id/runs/:run_id/sheet.csv` | Its spreadsheet |
 | `GET /pipelines/:id/comparison` | The comparison page |
 | `GET /pipelines/:id/events` | A server-sent `changed` event whenever its runs change |
@@ -95,6 +95,22 @@ warning is a reason to try shorter steps with smaller rates. It doesn't prove th
 
 The spreadsheet has a row for the end of each step, with each queue's depth, the items in service and
 the totals. The source and each stage have a state: `running`, `pauses`, `paused` or `resumes`.
+
+## Delays
+
+Items keep their order. So item k falls due in the first step that ends with backlog plus arrived at k
+or more, and it arrives, and finishes, in the first step that ends with that total at k or more. A
+finished run's `delays` has two parts. `at_source` counts the steps from falling due to arriving, and
+`end_to_end` those from falling due to finishing:
+
+    "end_to_end": {"items": 3344, "mean": 19.53, "p50": 18, "p95": 43, "p99": 45, "max": 46,
+      "pending": 16, "oldest_pending": 3}
+
+- `items` got that far during the run. The next five figures are of their delays, and are left out if
+  there are none. `p95` is the least delay that at least 95% of them don't exceed, and the mean's
+  halves are rounded to even.
+- `pending` items fell due and didn't get that far. `oldest_pending` is the last step minus the one in
+  which the first of them fell due, and is left out if none is pending.
 
 ## What's proved and what's tested
 

@@ -13,6 +13,17 @@ pub fn slow_sink() -> Scenario {
   }
 }
 
+// Six items fall due at once, and the only queue has room for four.
+pub fn one_burst() -> Scenario {
+  Scenario {
+    steps: 10,
+    arrivals: Arrivals { rate: 0, bursts: [Burst { start: 1, length: 1, extra_rate: 6 }] },
+    stages: [
+      Stage { name: "parse", service_rate: 1, capacity: 4, high_watermark: 4, low_watermark: 3 },
+    ],
+  }
+}
+
 // The README's pipeline, whose last stage falls behind in each of three bursts.
 pub fn ingest() -> Scenario {
   burst = Burst { start: 30, length: 20, extra_rate: 16, period: 200 }

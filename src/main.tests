@@ -527,6 +527,23 @@ test "a run needs just one of the two lists, and watermarks can't give sizes" wi
   })
 }
 
+test "both replies have a finished run's delays, without the figures that it lacks" with scenarios {
+  with_server(() => {
+    ann = sign_up("ann")
+    id = add_finished(ann, examples.one_burst())
+    waiting = try_stages(ann, id, "down", `{"stage":"parse","service_rate":0}`)
+    expect waiting.text_at("status") == "waiting" and not waiting.contains("delays")
+
+    shown = when_finished(ann, id)
+    expect shown.json_at("runs.0.delays.end_to_end")
+      == `{"items":6,"mean":4.50,"p50":4,"p95":7,"p99":7,"max":7,"pending":0}`
+    expect shown.json_at("runs.1.delays.at_source")
+      == `{"items":4,"mean":0.00,"p50":0,"p95":0,"p99":0,"max":0,"pending":2,"oldest_pending":9}`
+    expect shown.json_at("runs.1.delays.end_to_end") == `{"items":0,"pending":6,"oldest_pending":9}`
+    expect ann.get("/pipelines/{id}/runs/{waiting.text_at("id")}").body == shown.json_at("runs.1")
+  })
+}
+
 // Settings near those of `slow_sink`'s stages, so that some fit and some don't.
 type Setting = Int where 0 <= it <= 7
 data Entry { is_store: Bool, rate: Setting?, capacity: Setting?, high: Setting?, low: Setting? }

@@ -1,6 +1,7 @@
 // Simulates a scenario to its end, and keeps what a comparison needs. Every figure is about how
 // things stand at the end of a step, as in the spreadsheet's rows.
 import json { Json }
+import ./delays { Delays }
 import ./scenario { Scenario }
 import ./simulation { Simulation }
 import ./source { due_through }
@@ -35,8 +36,8 @@ pub fn Summary.pauses_caused_by(self, stage: Size) -> Pauses {
 // A queue's depths over one span. It keeps both extremes, so that a chart can't hide a spike.
 pub data DepthRange { least: Int, most: Int }
 
-// `charts` has one for each stage's queue.
-pub data Report { summary: Summary, charts: List<List<DepthRange>> }
+// `charts` has one for each stage's queue. Only a report from an earlier version lacks `delays`.
+pub data Report { summary: Summary, charts: List<List<DepthRange>>, delays: Delays? = none }
 
 // Whether it has a summary and a chart for each of the scenario's stages, in their order.
 pub fn Report.fits(self, scenario: Scenario) -> Bool {
@@ -64,6 +65,7 @@ pub fn simulate_to_end(scenario: Scenario) -> Report {
   var simulation = Simulation(scenario)
   var source = PauseCounter {}, peak_backlog = 0
   var tallies = scenario.stages.map(_ => StageTally {})
+  var due = List<Int>(), arrived = List<Int>(), finished = List<Int>()
   points = min(scenario.steps, max_chart_points)
   for steps_done in 0..scenario.steps {
     invariant every at, stage in scenario.stages {
@@ -74,6 +76,9 @@ pub fn simulate_to_end(scenario: Scenario) -> Report {
     simulation.advance()
     source.record(simulation.is_source_paused())
     peak_backlog = max(peak_backlog, simulation.source.backlog())
+    due.push(simulation.source.backlog() + simulation.source.arrived)
+    arrived.push(simulation.source.arrived)
+    finished.push(simulation.finished)
     point = steps_done * points / scenario.steps
     for at, station in simulation.stations {
       invariant every other, stage in scenario.stages {
@@ -119,7 +124,14 @@ pub fn simulate_to_end(scenario: Scenario) -> Report {
     stages,
   }
 
-  Report { summary, charts: tallies.map(tally => tally.chart) }
+  Report {
+    summary,
+    charts: tallies.map(tally => tally.chart),
+    delays: Delays {
+      at_source: delays.measure(due, arrived),
+      end_to_end: delays.measure(due, finished),
+    },
+  }
 }
 
 type PauseCounter { pauses: Pauses = Pauses {}, was_paused: Bool = false }

@@ -9,6 +9,7 @@ import server/sheets
 import server/slots
 import server/verbs { Verbs }
 import ./access
+import ./delays { Delays }
 import ./report { Summary }
 import ./scenario { Name, Scenario }
 import ./sheet { Sheet }
@@ -40,6 +41,7 @@ pub data RunView is Json {
   status: Status,
   scenario: Scenario,
   summary: Summary?,
+  delays: Delays?,
   warnings: List<Warning>?,
 }
 
@@ -50,6 +52,7 @@ pub fn view(id: Str, run: Run) -> RunView {
     status: if run.report is none { :waiting } else { :finished },
     scenario: run.scenario,
     summary: run.report?.summary,
+    delays: run.report?.delays,
     warnings: run.report.map(found => warnings.for_run(run.scenario, found.summary)),
   }
 }

@@ -1,3 +1,4 @@
+import ./delays { model, Delays }
 import ./examples { largest_scale, Sketch }
 import ./report { Pauses }
 
@@ -128,4 +129,17 @@ test "the sheet and the charts show the same run" (sketch: Sketch) {
     spans = depths.chunks(steps_per_point).map(span => (span.min(), span.max()))
     expect charts[at].map(range => (some(range.least), some(range.most))) == spans
   }
+}
+
+test "a run's delays are those that its sheet shows" (sketch: Sketch) {
+  scenario = sketch.scenario(steps: each(1, 7, 60), scale: each(1, 3))
+  columns = columns_of(scenario)
+  (backlog, arrived) = (columns.numbers("source backlog"), columns.numbers("arrived"))
+  due = List.filled_by(scenario.steps, row => backlog[row] + arrived[row])
+  shown = Delays {
+    at_source: model(due, arrived),
+    end_to_end: model(due, columns.numbers("finished")),
+  }
+
+  expect report.simulate_to_end(scenario).delays == some(shown)
 }
