@@ -48,9 +48,10 @@ A new run gives either `stages` or `watermarks`. An entry of `stages` may have a
 Whatever is left out is the pipeline's. If a stage is unknown, is named twice or would become one that
 a new pipeline couldn't have, the answer is 400, and its `field` begins with that entry.
 
-To compare the runs, open http://127.0.0.1:8080 in a browser, sign in and choose the pipeline. The
-page updates itself as runs finish. While its tab is hidden it holds no connection, and it catches up
-when it's shown.
+To compare the runs, open http://127.0.0.1:8080 in a browser, sign in and choose the pipeline. Each
+run's row has the settings that it changed, its delays and its unfinished items, and each chart has
+its own run's settings. The page updates itself as runs finish. While its tab is hidden it holds no
+connection, and it catches up when it's shown.
 
 | Route | What it does |
 |-|-|

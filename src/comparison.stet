@@ -1,10 +1,19 @@
 // The markup that sets a pipeline's runs side by side.
 import markup
 import ./chart
+import ./delays { Delays }
 import ./report { Pauses, Report }
 import ./scenario { Rate, Scenario, Stage }
 import ./state { Pipeline, Run }
 import ./warnings
+
+const table_heading: Html = """
+  <tr class="groups"><td colspan="7"></td><th colspan="2">Delay at the source</th>
+  <th colspan="2">Delay end to end</th><th colspan="2">Unfinished</th><td></td></tr>
+  <tr><th>Run</th><th class="changes">Changed from the pipeline</th><th>Arrived</th><th>Finished</th>
+  <th>Peak source backlog</th><th>Final source backlog</th><th>Pauses</th>
+  <th>p95</th><th>Max</th><th>p95</th><th>Max</th><th>Items</th><th>Oldest</th><th></th></tr>
+  """
 
 // `runs` has each run with its id.
 pub fn render(id: Str, pipeline: Pipeline, runs: [(Text, Run)]) -> Html {
@@ -13,12 +22,11 @@ pub fn render(id: Str, pipeline: Pipeline, runs: [(Text, Run)]) -> Html {
   rows = runs.map(((run_id, run)) => run_row(id, pipeline.scenario, run_id, run))
   """
     <h1>{pipeline.name}</h1>
-    <p>Each run lasts {pipeline.scenario.steps.with_noun("step", "steps")}. The dashed lines are the
-    <span class="high">high</span> and <span class="low">low</span> watermarks.</p>
+    <p>Each run lasts {pipeline.scenario.steps.with_noun("step", "steps")}. Delays and ages are in
+    steps since an item fell due, and delays leave out the items that didn't get that far. The dashed
+    lines are the <span class="high">high</span> and <span class="low">low</span> watermarks.</p>
     <table>
-    <tr><th>Run</th><th class="changes">Changed from the pipeline</th>
-    <th>Arrived</th><th>Finished</th><th>Peak source backlog</th><th>Final source
-    backlog</th><th>Pauses</th><th></th></tr>
+    {table_heading}
     {rows}
     </table>
     {queues}
@@ -29,7 +37,7 @@ pub fn render(id: Str, pipeline: Pipeline, runs: [(Text, Run)]) -> Html {
 fn run_row(id: Str, described: Scenario, run_id: Str, run: Run) -> Html {
   changes = describe_changes(described, run.scenario)
   heading: Html = "<td>{run.name}</td><td class='changes'>{changes}</td>"
-  summary = run.report?.summary else return "<tr>{heading}<td colspan='6'>Simulating…</td></tr>"
+  summary = run.report?.summary else return "<tr>{heading}<td colspan='12'>Simulating…</td></tr>"
 
   pauses = summary.source.pauses.count + summary.stages.sum(stage => stage.pauses.count)
   figures = [
@@ -48,7 +56,28 @@ fn run_row(id: Str, described: Scenario, run_id: Str, run: Run) -> Html {
     "<strong class='warning'>Step may be too long</strong> "
   }
 
-  "<tr>{heading}{cells}<td>{mark}{link}</td></tr>"
+  "<tr>{heading}{cells}{delay_cells(run.report?.delays)}<td>{mark}{link}</td></tr>"
+}
+
+// The unfinished items are beside the delays, so that an overloaded run can't pass for a quick one.
+fn delay_cells(found: Delays?) -> Html {
+  Delays { at_source, end_to_end } =
+    found else return "<td colspan='6'>Delays are being worked out…</td>"
+
+  figures = [
+    at_source.p95,
+    at_source.max,
+    end_to_end.p95,
+    end_to_end.max,
+    some(end_to_end.pending),
+    end_to_end.oldest_pending,
+  ]
+  var cells = List<Html>()
+  for figure in figures {
+    cells.push("<td>{figure.map(it => it.with_commas()) else "–"}</td>")
+  }
+
+  "{cells}"
 }
 
 // A line for each stage whose settings in a run aren't the pipeline's.

@@ -117,3 +117,30 @@ test "a run's row has just the settings that differ, whether or not it has finis
   row = run_row("p", described, "r", Run { name: "tried", scenario: tried, report: found })
   expect row.into_text().contains("<td>tried</td><td class='changes'>{parse}{store}</td>")
 }
+
+test "a report without delays keeps its figures, and says that they're being worked out" {
+  scenario = Scenario { ..examples.slow_sink(), steps: 4 }
+  run = Run {
+    name: "old",
+    scenario,
+    report: Report { ..report.simulate_to_end(scenario), delays: none },
+  }
+
+  row = run_row("p", scenario, "r", run).into_text()
+  expect row.contains("<td>14</td><td>0</td>") and row.contains("Delays are being worked out")
+  expect not row.contains("Simulating") and row.contains("sheet.csv")
+}
+
+test "every row of the table has as many columns as its heading" {
+  scenario = examples.slow_sink()
+  found = report.simulate_to_end(scenario)
+  reports: List<Report?> = [found, Report { ..found, delays: none }, none]
+  runs: List<(Text, Run)> = reports.map(it => ("id", Run { name: "run", scenario, report: it }))
+  page = render("p", Pipeline { name: "ingest", scenario }, runs).into_text().replace("'", `"`)
+  widths = page.split_text("<tr").list()[1..].map(row => {
+    spans = values_after(row, `colspan="`).map(span => span.to_int() else panic("it's a number"))
+    row.count("<td") + row.count("<th") + spans.sum() - spans.size
+  })
+
+  expect widths == List.filled(5, 14)
+}

@@ -544,6 +544,42 @@ test "both replies have a finished run's delays, without the figures that it lac
   })
 }
 
+// The cells of a run's row that have its delays and its unfinished items.
+fn delay_cells(page: Str, name: Str) -> Text {
+  cells = part_of(page, "<tr><td>{name}</td>", "</tr>").split_text("</td>").list()
+  cells[6..12].map(cell => cell.trim_prefix("<td>")).join(" ")
+}
+
+test "the page has each run's settings, delays and unfinished items" with scenarios {
+  with_server(() => {
+    ann = sign_up("ann")
+    id = add_finished(ann, examples.ingest())
+    _ = try_stages(ann, id, "faster", `{"stage":"store","service_rate":10}`)
+    _ = when_finished(ann, id)
+    page = ann.get("/pipelines/{id}/comparison").body
+    expect delay_cells(page, "baseline") == "10 15 43 46 16 3"
+    expect delay_cells(page, "faster").ends_with(" 22 24 16 3")
+    expect part_of(page, "<tr><td>faster", "</tr>").contains("store: service rate from 6.5 to 10")
+
+    charts = part_of(page, "<h2>Queue of store</h2>", "<h2>")
+    expect part_of(charts, "<b>baseline", "</figure>")
+      .contains("Capacity 100, served at 6.5 a step")
+    expect part_of(charts, "<b>faster", "</figure>").contains("Capacity 100, served at 10 a step")
+  })
+}
+
+test "a run in which nothing finishes can't pass for a quick one" with scenarios {
+  with_server(() => {
+    ann = sign_up("ann")
+    id = add_finished(ann, examples.one_burst())
+    _ = try_stages(ann, id, "down", `{"stage":"parse","service_rate":0}`)
+    _ = when_finished(ann, id)
+    page = ann.get("/pipelines/{id}/comparison").body
+    expect delay_cells(page, "baseline") == "3 3 7 7 0 –"
+    expect delay_cells(page, "down") == "0 0 – – 6 9"
+  })
+}
+
 // Settings near those of `slow_sink`'s stages, so that some fit and some don't.
 type Setting = Int where 0 <= it <= 7
 data Entry { is_store: Bool, rate: Setting?, capacity: Setting?, high: Setting?, low: Setting? }

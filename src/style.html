@@ -6,6 +6,7 @@
   table { border-collapse: collapse; font-variant-numeric: tabular-nums; }
   th, td { padding: 0.3rem 0.8rem; border-bottom: 1px solid #d9e2ec; text-align: right; }
   th:first-child, td:first-child { text-align: left; padding-left: 0; }
+  .groups > * { padding-bottom: 0; border: 0; text-align: center; vertical-align: bottom; }
   .changes { text-align: left; }
   .charts { display: grid; grid-template-columns: repeat(auto-fill, minmax(22rem, 1fr)); gap: 1.5rem; }
   figure { margin: 0; }
