@@ -113,6 +113,9 @@ finished run's `delays` has two parts. `at_source` counts the steps from falling
 - `pending` items fell due and didn't get that far. `oldest_pending` is the last step minus the one in
   which the first of them fell due, and is left out if none is pending.
 
+A run that was stored before there were delays gets them in the background once the server has
+started. Until then it's `finished` without `delays`, and its row says that they're being worked out.
+
 ## What's proved and what's tested
 
 Proved of the simulator, for every scenario and step:

@@ -73,11 +73,11 @@ pub fn newest_run_id(state: State, viewer: Viewer, pipeline_id: Str) -> Text? {
   state.runs.all().under(viewer.pipeline_key(pipeline_id)).reversed().limit(1).keys().first()?.2
 }
 
-// Returns none if the run is finished or has been deleted.
-pub fn waiting_run(state: State, viewer: Viewer, key: RunKey) -> Run? {
+// Returns none if the run has its report and its delays, or has been deleted.
+pub fn incomplete_run(state: State, viewer: Viewer, key: RunKey) -> Run? {
   stored = try state.runs.get(key)
   found = try viewer.read(stored)
-  if found.report is none { found } else { none }
+  if found.report?.delays is none { found } else { none }
 }
 
 type Outcome<T> = found(T) | refused(error.Error)

@@ -6,7 +6,8 @@
 // - A run has its pipeline's stages and the settings that were asked for: the claims in
 //   stage_changes.stet, and `State.rules`.
 // - A sheet shows the run that was summarized: sheet.tests, and for old runs pinned.tests.
-// - Each run gets its result: the sweep in workers.stet. It never changes: `State.rules`.
+// - Each run gets its result, and an old one its delays: the sweeps in workers.stet. Neither ever
+//   changes: `State.rules`.
 // - A run warns of just the stages that it should: warnings.stet, for the replies and the page.
 // - Members are kept apart: access.stet for reads, and `State.rules` for changes.
 // - Members take turns at the workers: server/work_queue, and in the sweep turns.stet.

@@ -104,8 +104,8 @@ fn compare(caller: SignedIn<Text>, request: Request, id: Str) -> Response {
   })
 }
 
-// Sends `changed` at once, and again whenever one of the pipeline's runs is added, finished or
-// deleted.
+// Sends `changed` at once, and again whenever one of the pipeline's runs is added, finished, given
+// its delays or deleted.
 fn watch(caller: SignedIn<Text>, edit out: http.Stream, request: Request, id: Str) {
   viewer = access.viewer_for(caller)
   updates.notify_on_change(

@@ -20,12 +20,16 @@ pub data Run { name: Name, scenario: Scenario, report: Report? = none }
 pub type PipelineKey = (Text, Text)
 pub type RunKey = (Text, Text, Text)
 
-// `waiting` has a single key, which the runs without a report share.
-pub data RunIndexes { waiting: store.Index<Int> }
+// Each has a single key. The runs without a report share one, and those whose report was stored
+// before there were delays share the other.
+pub data RunIndexes { waiting: store.Index<Int>, without_delays: store.Index<Int> }
 
 pub RunIndexes is store.Indexes<RunKey, Private<Run>> {
   fn add_keys(edit self, _key: RunKey, stored: Private<Run>) {
     if stored.read_for_index(@waiting).report is none { @waiting.add(1) }
+    if stored.read_for_index(@without_delays).report is some(found) and found.delays is none {
+      @without_delays.add(1)
+    }
   }
 }
 
@@ -43,7 +47,8 @@ pub fn State.add_run(edit self, viewer: Viewer, pipeline_id: Str, run_id: Str, t
   @raise_revision(viewer, pipeline_id)
 }
 
-// Does nothing if the run already has its report, or has been deleted.
+// A run that already has a report keeps it, and takes just the delays. This does nothing if it has
+// those too, or has been deleted.
 pub fn State.finish_run(
   edit self,
   viewer: Viewer,
@@ -52,8 +57,9 @@ pub fn State.finish_run(
   take found: Report,
 ) {
   key = viewer.run_key(pipeline_id, run_id)
-  run = access.waiting_run(self, viewer, key) else return
-  @runs.put(key, Private(viewer.id(), Run { ..run, report: found }))
+  run = access.incomplete_run(self, viewer, key) else return
+  completed = if run.report is some(kept) { Report { ..kept, delays: found.delays } } else { found }
+  @runs.put(key, Private(viewer.id(), Run { ..run, report: completed }))
   @raise_revision(viewer, pipeline_id)
 }
 
@@ -70,6 +76,11 @@ fn State.raise_revision(edit self, viewer: Viewer, pipeline_id: Str) {
 
 // Every member's runs that have no report yet.
 pub fn State.waiting_runs(self) -> List<RunKey> { @runs.all_by(it => it.waiting).keys() }
+
+// Every member's finished runs that have no delays yet.
+pub fn State.runs_without_delays(self) -> List<RunKey> {
+  @runs.all_by(it => it.without_delays).keys()
+}
 
 // Deletes a removed member's rows. The library calls it as that member.
 pub fn State.remove_member(edit self, edit tx: Tx, _member_id: Str) {
@@ -115,8 +126,10 @@ pub State is saved_state.Stored {
         and old_run.may_become(run)
     })
 
-    kept_results_are_final =
-      tx.keeps_rule("a run changes only by getting its report, once", results_are_final)
+    kept_results_are_final = tx.keeps_rule(
+      "a run changes only by getting its report and its delays, once each",
+      results_are_final,
+    )
     proved require kept_results_are_final
 
     // The comparison page relies on the next three. Only a new run has to be compared with its
@@ -177,5 +190,8 @@ pub State is saved_state.Stored {
 }
 
 fn Run.may_become(self, next: Run) -> Bool {
-  next == self or next == Run { ..self, report: next.report } and @report is none
+  if next != Run { ..self, report: next.report } { return false }
+  was = @report else return true
+  now = next.report else return false
+  now == was or now == Report { ..was, delays: now.delays } and was.delays is none
 }

@@ -5,12 +5,14 @@ import ./report
 import ./scenario { Stage }
 
 // Returns the first rule that stops `user_id` from making this edit, when Ann has pipeline 0, which
-// has a waiting run and a finished one. Tests name the rule, since another could hide its loss.
+// has a waiting run, a finished one and an old one without delays. Tests name the rule, since
+// another could hide its loss.
 fn verdict(user_id: Str, make_edit: fn(edit State)) -> Text {
   var before = State {}
   add_pipeline(edit before, "ann", 0)
   add_run(edit before, ("ann", "0", "waiting"), waiting_run())
   add_run(edit before, ("ann", "0", "finished"), finished_run())
+  add_run(edit before, ("ann", "0", "old"), old_run())
   var after = copy before, tx = saved_state.fake_tx(user_id, Moment.epoch())
   make_edit(edit after)
   saved_state.run_rules(before, after, edit tx)
@@ -33,6 +35,13 @@ fn waiting_run() -> Run { Run { name: "baseline", scenario: examples.slow_sink()
 
 fn finished_run() -> Run {
   Run { ..waiting_run(), report: report.simulate_to_end(examples.slow_sink()) }
+}
+
+fn old_run() -> Run {
+  Run {
+    ..waiting_run(),
+    report: Report { ..report.simulate_to_end(examples.slow_sink()), delays: none },
+  }
 }
 
 fn add_run(edit state: State, key: RunKey, run: Run) { state.runs.put(key, Private(key.0, run)) }
@@ -65,17 +74,29 @@ test "each run belongs to a pipeline" {
   expect verdict("ann", state => state.pipelines.remove(("ann", "0"))) == rule
 }
 
-test "a run changes only by getting its report, once" {
-  rule = "a run changes only by getting its report, once"
+test "a run changes only by getting its report and its delays, once each" {
+  rule = "a run changes only by getting its report and its delays, once each"
   var other_result = finished_run(), other_scenario = finished_run()
   if edit other_result.report is some(found) { found.summary.finished -= 1 }
   other_scenario.scenario.steps = 7
+  var other_chart = finished_run(), other_delays = finished_run()
+  if edit other_chart.report is some(found) { found.charts[0][0].most += 1 }
+  if edit other_delays.report is some(found) and edit found.delays is some(shown) {
+    shown.at_source.p50 = 99
+  }
 
+  expect is_allowed("ann", state => add_run(edit state, ("ann", "0", "old"), finished_run()))
   expect is_allowed("ann", state => add_run(edit state, ("ann", "0", "waiting"), finished_run()))
   for (id, run) in [
     ("waiting", other_scenario),
     ("finished", other_result),
     ("finished", waiting_run()),
+    ("finished", other_delays),
+    ("finished", old_run()),
+    ("old", other_scenario),
+    ("old", other_result),
+    ("old", other_chart),
+    ("old", waiting_run()),
   ] {
     expect verdict("ann", state => add_run(edit state, ("ann", "0", id), run)) == rule
   }
@@ -163,13 +184,13 @@ test "a pipeline has at most 50 runs, and a member at most 1,000" {
   expect is_allowed("ann", state => add_runs(edit state, pipeline: 1, count: 50))
   expect not is_allowed("ann", state => add_runs(edit state, pipeline: 1, count: 51))
 
-  extra = each(48, 49)  // Ann has two runs to begin with.
+  extra = each(47, 48)  // Ann has three runs to begin with.
   allowed = is_allowed("ann", state => {
     for pipeline in 1..=19 { add_runs(edit state, pipeline, count: 50) }
     add_runs(edit state, pipeline: 20, count: extra)
   })
 
-  expect allowed == (extra == 48)
+  expect allowed == (extra == 47)
 }
 
 test "a removed member's rows are deleted, and nobody else's are" {

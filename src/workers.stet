@@ -2,7 +2,8 @@
 // don't hold up another's.
 //
 // The queue is only in memory. The store is what says that a run is waiting, and a sweep of it
-// finds the runs that the queue lost in a restart, had no room for, or couldn't save.
+// finds the runs that the queue lost in a restart, had no room for, or couldn't save. Another
+// sweep finds the runs that were stored before there were delays, and has them simulated again.
 import cores
 import error
 import logging
@@ -13,7 +14,7 @@ import server/saved_state { Operator }
 import server/work_queue
 import ./access
 import ./report
-import ./state { database, Run, RunKey }
+import ./state { database, Run, RunKey, State }
 import ./turns { Turns }
 
 const worker_count = 2
@@ -30,7 +31,9 @@ pub fn start(edit router: http.Router<Text>) {
     )
   })
 
-  router.background(sweep)
+  // In a single sweep, a new run that was left behind would wait for all of its owner's old ones.
+  router.background(() => sweep(state => state.waiting_runs()))
+  router.background(() => sweep(state => state.runs_without_delays()))
 }
 
 // Call this once the run has been saved. A full queue only delays it, so that isn't a failure.
@@ -40,13 +43,13 @@ pub fn submit(key: RunKey) {
   }
 }
 
-// Queues one run at a time, so that it neither fills the queue nor takes every worker. The queue
-// can't tell whose these are, so the sweep gives members their turns itself.
-fn sweep() {
+// Queues one run at a time, so that it neither fills the queue nor takes more than one worker. The
+// queue can't tell whose these are, so the sweep gives members their turns itself.
+fn sweep(find: fn(State) -> List<RunKey>) {
   var turns = Turns()
   loop {
     // It looks again before it has been through a long backlog, or that would hold up newer finds.
-    turns.refill(database.state().waiting_runs())
+    turns.refill(find(database.state()))
     next_look = Clock.monotonic() + sweep_interval
     while not turns.is_empty() and Clock.monotonic() < next_look {
       for key in turns.take_round() {
@@ -61,10 +64,10 @@ fn sweep() {
   }
 }
 
-// Does nothing if the run is finished or gone, so it's safe to queue a run twice.
+// Does nothing if the run is complete or gone, so it's safe to queue a run twice.
 fn finish(operator: Operator, key: RunKey) {
   (owner, pipeline_id, run_id) = key
-  run = access.waiting_run(database.state(), access.worker_for(operator, owner), key) else return
+  run = access.incomplete_run(database.state(), access.worker_for(operator, owner), key) else return
   found = cores.compute(() => report.simulate_to_end(run.scenario))
     else fail error.unavailable("the simulation was canceled")
 

@@ -18,8 +18,18 @@ curl -sf -o /dev/null --retry 60 --retry-delay 1 --retry-all-errors "$URL/health
   fail "the server didn't start"
 call /login '{"name":"ann","password":"a long password"}' >/dev/null
 
-warned=$(sed 's/}$/,"warnings":[{"kind":"step_too_long","stage":"parse"}]}/' "$stored/run.json")
-reply=$(call "$run")
-[ "$reply" = "$warned" ] || fail "the run isn't the same with a warning added: $reply"
+for _ in $(seq 600); do
+  reply=$(call "$run")
+  case $reply in *'"delays"'*) break ;; esac
+  sleep 0.1
+done
+
+# These delays were worked out from the stored spreadsheet, one item at a time.
+at_source='{"items":5000,"mean":47.00,"p50":46,"p95":90,"p99":94,"max":94,"pending":95000,"oldest_pending":94}'
+end_to_end='{"items":4900,"mean":48.04,"p50":48,"p95":90,"p99":94,"max":94,"pending":95100,"oldest_pending":95}'
+delays="\"delays\":{\"at_source\":$at_source,\"end_to_end\":$end_to_end}"
+warnings='"warnings":[{"kind":"step_too_long","stage":"parse"}]'
+expected=$(sed "s/}\$/,$delays,$warnings}/" "$stored/run.json")
+[ "$reply" = "$expected" ] || fail "the run isn't the same with delays and a warning added: $reply"
 call "$run/sheet.csv" | cmp - "$stored/sheet.csv" || fail "the spreadsheet has changed"
 call "${run%/runs/*}/comparison" | grep -q "Step may be too long" || fail "the page has no mark"
