@@ -27,10 +27,14 @@ count() { grep -o "$1" | wc -l; }
 id_in() { cut -d '"' -f 4; }
 has_finished() { [ "$(call "$1" "/pipelines/$2" | count '"status":"finished"')" -ge "$3" ]; }
 
-# add_runs MEMBER PIPELINE COUNT, which sets run_id to the last one's id.
+# add_runs MEMBER PIPELINE COUNT, which sets run_id to the last one's id. Each changes every setting.
 add_runs() {
+  entries=$(for i in $(seq 20); do
+    printf '{"stage":"%080d","service_rate":%d.125,"capacity":999999999,' "$i" $((1000000 - i * 20000))
+    printf '"high_watermark":999999998,"low_watermark":499999999}\n'
+  done | paste -sd , -)
   for _ in $(seq "$3"); do
-    run_id=$(call "$1" "/pipelines/$2/runs" '{"name":"again","watermarks":[]}' | id_in)
+    run_id=$(call "$1" "/pipelines/$2/runs" "{\"name\":\"again\",\"stages\":[$entries]}" | id_in)
   done
 }
 
@@ -78,6 +82,7 @@ charts=$(call bo "/pipelines/$short_id/comparison" | count '<svg')
 [ "$charts" -eq 1000 ] || fail "the page has $charts charts"
 
 finished=$(call ann "$run" | grep -o '"finished":[0-9]*' | cut -d : -f 2)
+call ann "$run" | grep -q "\"end_to_end\":{\"items\":$finished," || fail "the delays miss some items"
 last_row=$(call ann "$run/sheet.csv" | tail -n 1 | tr -d '\r')
 case $last_row in
   1000000,*,"$finished") ;;
