@@ -115,6 +115,7 @@ finished run's `delays` has two parts. `at_source` counts the steps from falling
 
 A run that was stored before there were delays gets them in the background once the server has
 started. Until then it's `finished` without `delays`, and its row says that they're being worked out.
+Once any run has delays, an earlier version refuses the data, so take a backup before upgrading.
 
 ## What's proved and what's tested
 
@@ -142,13 +143,19 @@ Proved of a run's report:
   each figure and chart is the right one is only tested.
 - Its warnings are for just the stages that the rule names, in their order, going by the pauses that
   its summary counts. That the replies and the page show them is only tested.
+- In each part of its delays, every item that fell due is counted once, and `items` is the summary's
+  number that arrived or finished.
+- Given each step's totals, the mean, the percentiles, the longest delay and the oldest pending age
+  are exactly those that following each item would give. That those totals are the spreadsheet's, and
+  that the replies and the page show the figures, is only tested. So is that nothing overflows.
 
 Proved of the service, assuming that the library's sign-in and store work:
 - Applying other settings gives each named stage the ones that were asked for, and changes nothing
   else. It's refused exactly if a stage is unknown or named twice, or wouldn't have 1 ≤ low watermark
   < high watermark ≤ capacity. That the route passes on what was sent is only tested.
 - A new run differs from its pipeline only in its stages' rates, capacities and watermarks. No change
-  edits a pipeline's or a run's scenario, or a result once it's stored.
+  edits a pipeline's or a run's scenario, or a result once it's stored, except to add the delays to a
+  result that has none.
 - A change touches only the pipelines and runs of the member that it's made for.
 - Looking up a pipeline or a run by its id gives the same row, or the same refusal, whatever other
   members have stored. The proof doesn't cover lists, or the rest of a reply.
@@ -164,9 +171,11 @@ Only tested:
 - That old runs' spreadsheets stay the same. Four are pinned, from the smallest rates to the largest.
 - That a run which was stored before there were warnings gets its own, with the same summary and
   spreadsheet. test/stored.sh opens that version's data.
+- That runs which were stored before there were delays get them, even after a crash, and that no new
+  run waits for all of that. test/upgrade.sh opens that version's data.
 - The spreadsheets and pages. Tests check the capacities, the order of pauses and resumes and the count
-  of items in the spreadsheet itself, and compare it with the summary and the charts. A long one is
-  checked where its batches meet.
+  of items in the spreadsheet itself, and compare it with the summary, the delays and the charts. A
+  long one is checked where its batches meet.
 - That an accepted run finishes after a crash or a full disk, that no reply shows or depends on another
   member's data, and that deleting an account deletes its rows.
 - That deleting a pipeline or a run deletes nothing else of its owner's, and that lists are in order.

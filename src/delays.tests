@@ -6,7 +6,7 @@ pub fn figures(part: Part) -> Text {
 }
 
 // The first step that ends with a total of `item` or more.
-fn step_of(totals: [Int], item: Int) -> Int? {
+fn first_step(totals: [Int], item: Int) -> Int? {
   totals.find_where(total => total >= item).map(row => row + 1)
 }
 
@@ -14,8 +14,8 @@ fn step_of(totals: [Int], item: Int) -> Int? {
 pub fn model(due: [Int], reached: [Int]) -> Part {
   var delays = List<Int>(), ages = List<Int>()
   for item in 1..=due[due.size - 1] {
-    fell_due = step_of(due, item) else panic("it's within the last total")
-    match step_of(reached, item) {
+    fell_due = first_step(due, item) else panic("it's within the last total")
+    match first_step(reached, item) {
       some(step) => delays.push(step - fell_due)
       none => ages.push(due.size - fell_due)
     }

@@ -62,6 +62,14 @@ pub fn simulate_to_end(scenario: Scenario) -> Report {
   claim result.summary.source.final_backlog + result.summary.arrived
     == due_through(scenario.arrivals, scenario.steps) / 1000
 
+  // Each part of the delays counts every item that fell due once, as the summary does.
+  claim result.delays is some(found)
+    and found.at_source.items == result.summary.arrived
+    and found.at_source.pending == result.summary.source.final_backlog
+    and found.end_to_end.items == result.summary.finished
+    and found.end_to_end.items + found.end_to_end.pending
+      == due_through(scenario.arrivals, scenario.steps) / 1000
+
   var simulation = Simulation(scenario)
   var source = PauseCounter {}, peak_backlog = 0
   var tallies = scenario.stages.map(_ => StageTally {})
