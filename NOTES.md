@@ -2,11 +2,16 @@
 
 ## Open questions
 
-None.
+- The ticket refuses only an `initial_depth` that isn't a whole number of 0 or more, but one above the
+  capacity would break rule 1. So that gets 400 too, as does a run that sets a capacity below it. Should
+  items that don't fit wait somewhere else instead?
+- The ticket doesn't say whether a queue that starts at or above its high watermark has already paused
+  its feeder. Here it has, by rule 2, and that counts as a pause. The other choice is to wait for the
+  end of step 1, when the queue may have dropped below the watermark and would cause no pause.
 
 ## Rules that must always hold
 
-1. No queue ever holds more than its capacity.
+1. No queue ever holds more than its capacity, even before step 1.
 2. A stage pauses only when the queue after it reaches the high watermark, and resumes only when
    that queue falls below the low watermark. While it's paused, it moves nothing.
 3. A configuration whose low watermark isn't below its high one is refused. So is a low watermark of
@@ -34,6 +39,10 @@ None.
 14. A run that was stored without delays stays `finished`, and gets them without anyone asking, even
     after a crash. That doesn't hold up the server's start, and no new run waits for all of it.
 15. Nothing on the comparison page gives one run's setting as if it were every run's.
+16. Every run starts with exactly the items that its pipeline gives, each in the queue that it was
+    given for. They come on top of the arrival pattern, and fall due and arrive in step 1.
+17. Stored runs, and new ones whose queues start empty, have the same summary, delays, warnings and
+    spreadsheet as they had before there were initial depths.
 
 ## Other rules
 
@@ -46,9 +55,11 @@ None.
   item.
 - In a new run, a list or a setting that's `null` counts as left out. An entry of `stages` may give no
   settings, or the pipeline's own, and the run's row then shows no difference for them.
+- An `initial_depth` of `null` gets 400, and so does a new run that gives the pipeline's own.
 - A run stops after its steps, even if items are still on their way.
 - A summary's `pauses.steps` counts the steps that ended with that stage paused. A stage's `pauses`
-  are its own, and were caused by the next stage's queue.
+  are its own, and were caused by the next stage's queue. A pause that began before step 1 and ended
+  in it adds one to `pauses.count`, and nothing to `pauses.steps`.
 - The unfinished items in a run's row are `end_to_end`'s pending ones, so they include the source's
   backlog.
 - Runs that were stored without delays get them one at a time, with members taking turns.
