@@ -49,6 +49,13 @@ pub fn ingest() -> Scenario {
   }
 }
 
+// The same scenario, with this many items in each queue before step 1.
+pub fn starting_with(take scenario: Scenario, depths: [Int]) -> Scenario {
+  stages =
+    List.filled_by(depths.size, at => Stage { ..scenario.stages[at], initial_depth: depths[at] })
+  Scenario { ..scenario, stages }
+}
+
 type Small = Int where 0 <= it <= 5
 type Tenths = Int where 0 <= it <= 60
 type Thousandths = Int where 0 <= it <= 99
@@ -59,7 +66,10 @@ pub data RateSketch { tenths: Tenths, thousandths: Thousandths }
 
 fn RateSketch.times(self, scale: Int) -> Rate { Rate.units((@tenths * 100 + @thousandths) * scale) }
 
-pub data StageSketch { rate: RateSketch, low: Small, gap: Small, headroom: Small }
+// How full a queue starts. Most of these are at an edge of one of the rules.
+pub type Fill = empty | one | low | below_high | high | full
+
+pub data StageSketch { rate: RateSketch, low: Small, gap: Small, headroom: Small, fill: Fill }
 pub data BurstSketch { start: Small, length: Small, rest: Small?, rate: RateSketch }
 
 // What a test generates in place of a scenario. Every sketch is valid, and its queues are small
@@ -70,6 +80,7 @@ pub data Sketch {
   first: StageSketch,
   others: List<StageSketch>,
   stage_count: StageCount,
+  starts_empty: Bool,  // Otherwise, a long pipeline would seldom start with every queue empty.
 }
 
 // At this scale, a sketch's fastest burst is near the limit of a Rate.
@@ -82,12 +93,23 @@ pub fn Sketch.scenario(self, steps: Steps, scale: Int = 1) -> Scenario {
     stage = drawn[at % drawn.size]
     low_watermark = 1 + stage.low * scale
     high_watermark = low_watermark + 1 + stage.gap * scale
+    capacity = high_watermark + stage.headroom * scale
+    initial_depth = match if @starts_empty { Fill.empty } else { stage.fill } {
+      :empty => 0
+      :one => 1
+      :low => low_watermark
+      :below_high => high_watermark - 1
+      :high => high_watermark
+      :full => capacity
+    }
+
     Stage {
       name: "s{at}",
       service_rate: stage.rate.times(scale),
-      capacity: high_watermark + stage.headroom * scale,
+      capacity,
       high_watermark,
       low_watermark,
+      initial_depth,
     }
   })
 

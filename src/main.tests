@@ -656,7 +656,7 @@ fn stages_to_warn_of(scenario: Scenario) -> List<Text> {
   var stages = List<Text>(), feeder = "source state"
   for stage in scenario.stages {
     is_fast = stage.service_rate.units * 2 > stage.low_watermark * 1000
-    if is_fast and columns.words(feeder).has("pauses") { stages.push(stage.name) }
+    if is_fast and columns.pauses(feeder).count > 0 { stages.push(stage.name) }
 
     feeder = "{stage.name}: state"
   }

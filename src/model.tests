@@ -30,6 +30,20 @@ fn covers(burst: Burst, step: Int) -> Bool {
   false
 }
 
+// The items that are nearest to the end get the first numbers.
+fn Model.new(scenario: Scenario) -> Model {
+  var model = Model { stages: scenario.stages.map(_ => ModelStage {}) }
+  for at, stage in reverse scenario.stages {
+    for _ in 0..stage.initial_depth {
+      model.stages[at].queue.push(model.next_item)
+      model.next_item += 1
+    }
+  }
+
+  model.test_watermarks(scenario)
+  model
+}
+
 fn Model.run_stage(edit self, scenario: Scenario, at: Size) {
   rate = scenario.stages[at].service_rate.units
   var stage = copy @stages[at], work = stage.thousandths_done + rate
@@ -75,6 +89,10 @@ fn Model.advance(edit self, scenario: Scenario, step: Int) {
   }
 
   @run_source(scenario, step)
+  @test_watermarks(scenario)
+}
+
+fn Model.test_watermarks(edit self, scenario: Scenario) {
   for at, stage in scenario.stages {
     depth = @stages[at].queue.size
     edit is_paused = if at == 0 { @is_source_paused } else { @stages[at - 1].is_paused }
@@ -85,11 +103,12 @@ fn Model.advance(edit self, scenario: Scenario, step: Int) {
 test "the simulator agrees with the model at every step" (sketch: Sketch) {
   scenario = sketch.scenario(steps: 120, scale: each(1, 23))
   var simulation = Simulation(scenario)
-  var model = Model { stages: scenario.stages.map(_ => ModelStage {}) }
+  var model = Model(scenario)
   for step in 1..=scenario.steps {
     simulation.advance()
     model.advance(scenario, step)
     expect simulation.source.backlog() == model.backlog.size
+    expect simulation.source.arrived == model.next_item - model.backlog.size
     expect simulation.is_source_paused() == model.is_source_paused
     expect simulation.finished == model.finished.size
     for at, stage in model.stages {
@@ -106,15 +125,18 @@ test "no watermarks can jam a pipeline whose stages all work" (sketch: Sketch) {
   burst = Burst { start: 1, length: 2, extra_rate: Rate.units(20_000 * scale) }
   scenario.arrivals = Arrivals { rate: 0, bursts: [burst] }
   var simulation = Simulation(scenario)
-  if scenario.stages.any(stage => stage.service_rate == 0) {
-    for _ in 0..scenario.steps { simulation.advance() }
-    expect simulation.finished == 0
-    return
-  }
+
+  // If a stage is down, only the items that start beyond it can finish.
+  last_down = scenario.stages.find_last_where(stage => stage.service_rate == 0)
+  working = scenario.stages[(last_down.map(at => at + 1) else 0)..]
+  items = working.sum(stage => stage.initial_depth) + if last_down is none { 40 * scale } else { 0 }
 
   // This is how long it would take if only one item were in the pipeline at a time.
-  items = 40 * scale
-  limit = items * scenario.stages.sum(stage => 2 + Int(1000).ceil_div(stage.service_rate.units))
+  limit = items * working.sum(stage => 2 + Int(1000).ceil_div(stage.service_rate.units))
   while simulation.finished < items and simulation.step < limit { simulation.advance() }
+  if last_down is not none {
+    for _ in 0..scenario.steps { simulation.advance() }
+  }
+
   expect simulation.finished == items
 }

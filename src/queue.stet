@@ -4,8 +4,8 @@ import ./scenario { Stage }
 
 pub type Queue {
   pub readonly stage: Stage,  // The stage that takes from this queue, which has its settings.
-  pub readonly depth: Int = 0,
-  pub readonly is_feeder_paused: Bool = false,
+  pub readonly depth: Int,
+  pub readonly is_feeder_paused: Bool,
 }
   claim 0 <= @depth <= @stage.capacity
 
@@ -13,10 +13,16 @@ pub type Queue {
   claim if @depth == @stage.capacity { @is_feeder_paused }
   claim if @depth == 0 { not @is_feeder_paused }
 
+// A queue that starts at its high watermark or above has already paused its feeder.
 pub fn Queue.new(stage: Stage) -> Queue {
-  claim result.stage == stage and result.depth == 0
+  claim result.stage == stage and result.depth == stage.initial_depth
+  claim result.is_feeder_paused == (result.depth >= stage.high_watermark)
 
-  Queue { stage }
+  Queue {
+    stage,
+    depth: stage.initial_depth,
+    is_feeder_paused: stage.initial_depth >= stage.high_watermark,
+  }
 }
 
 pub spec fn Queue.is_full(self) -> Bool { @depth == @stage.capacity }

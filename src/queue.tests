@@ -22,3 +22,9 @@ test "a large batch fills the queue, and no more" {
   _ = queue.advance(taken: 0, offered: 5)
   expect queue.advance(taken: 2, offered: 100) == 5 and queue.depth == 8
 }
+
+test "a queue that starts at the high watermark or above has paused its feeder" {
+  (initial_depth, accepted) = each((5, 2), (6, 0), (8, 0))
+  var queue = Queue(Stage { ..small_queue().stage, initial_depth })
+  expect queue.depth == initial_depth and queue.advance(taken: 2, offered: 2) == accepted
+}

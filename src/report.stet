@@ -48,6 +48,12 @@ pub fn Report.fits(self, scenario: Scenario) -> Bool {
     }
 }
 
+// How many items fall due in a whole run.
+spec fn all_due(scenario: Scenario) -> Int {
+  scenario.stages.sum(stage => stage.initial_depth)
+    + due_through(scenario.arrivals, scenario.steps) / 1000
+}
+
 pub fn simulate_to_end(scenario: Scenario) -> Report {
   claim result.fits(scenario)
 
@@ -59,20 +65,21 @@ pub fn simulate_to_end(scenario: Scenario) -> Report {
   claim result.summary.arrived
     == result.summary.stages.sum(stage => stage.final_depth + stage.final_in_service)
       + result.summary.finished
-  claim result.summary.source.final_backlog + result.summary.arrived
-    == due_through(scenario.arrivals, scenario.steps) / 1000
+  claim result.summary.source.final_backlog + result.summary.arrived == all_due(scenario)
 
   // Each part of the delays counts every item that fell due once, as the summary does.
   claim result.delays is some(found)
     and found.at_source.items == result.summary.arrived
     and found.at_source.pending == result.summary.source.final_backlog
     and found.end_to_end.items == result.summary.finished
-    and found.end_to_end.items + found.end_to_end.pending
-      == due_through(scenario.arrivals, scenario.steps) / 1000
+    and found.end_to_end.items + found.end_to_end.pending == all_due(scenario)
 
   var simulation = Simulation(scenario)
-  var source = PauseCounter {}, peak_backlog = 0
-  var tallies = scenario.stages.map(_ => StageTally {})
+  var source = PauseCounter(simulation.is_source_paused()), peak_backlog = 0
+  var tallies = List.filled_by(scenario.stages.size, at => StageTally {
+    counter: PauseCounter(simulation.is_paused(at)),
+  })
+
   var due = List<Int>(), arrived = List<Int>(), finished = List<Int>()
   points = min(scenario.steps, max_chart_points)
   for steps_done in 0..scenario.steps {
@@ -142,7 +149,15 @@ pub fn simulate_to_end(scenario: Scenario) -> Report {
   }
 }
 
-type PauseCounter { pauses: Pauses = Pauses {}, was_paused: Bool = false }
+type PauseCounter { pauses: Pauses, was_paused: Bool }
+
+// A pause that began before step 1 counts even if it ends in that step, since it held items back.
+fn PauseCounter.new(starts_paused: Bool) -> PauseCounter {
+  PauseCounter {
+    pauses: Pauses { count: if starts_paused { 1 } else { 0 } },
+    was_paused: starts_paused,
+  }
+}
 
 fn PauseCounter.record(edit self, is_paused: Bool) {
   if is_paused { @pauses.steps += 1 }
@@ -151,7 +166,7 @@ fn PauseCounter.record(edit self, is_paused: Bool) {
 }
 
 type StageTally {
-  counter: PauseCounter = PauseCounter {},
+  counter: PauseCounter,
   peak_depth: Int = 0,
   total_depth: Int = 0,
   chart: List<DepthRange> = [],

@@ -135,3 +135,23 @@ test "the largest total of delays doesn't overflow" {
   expect delays_of(longest(extra_bursts: max_bursts)).1
     == "999998000000 495050.51 495050 940595 980199 990099 100000002000000 990099"
 }
+
+// The queue starts full and is below its low watermark after one step, in which the source waited.
+test "a pause that began before step 1 counts, even if no step ends with it" {
+  var scenario = examples.starting_with(examples.one_burst(), [4])
+  scenario.steps = 1
+  expect simulate_to_end(scenario).summary.source.pauses == Pauses { count: 1, steps: 1 }
+
+  scenario.stages[0] = Stage { ..scenario.stages[0], service_rate: 2 }
+  source = simulate_to_end(scenario).summary.source
+  expect source.pauses == Pauses { count: 1, steps: 0 } and source.final_backlog == 6
+}
+
+test "twenty queues that start with 900 million items each have exact totals and delays" {
+  stage = Stage { ..longest(extra_bursts: 0).stages[0], initial_depth: 900_000_000 }
+  stages = List.filled_by(20, at => Stage { ..stage, name: "s{at}" })
+  scenario = Scenario { steps: 20_000, arrivals: Arrivals { rate: 0 }, stages }
+  summary = simulate_to_end(scenario).summary
+  expect summary.arrived == 18_000_000_000 and summary.finished == 18_000_000_000
+  expect delays_of(scenario).1 == "18000000000 9000.50 9000 17100 17820 18000 0 -"
+}

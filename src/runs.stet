@@ -95,6 +95,7 @@ fn explain(refused: stage_changes.Refused, list_name: Str) -> error.Error {
     :low_is_zero =>
       error.bad_request("the low watermark must be at least 1, since no queue falls below 0")
     :above_capacity => error.bad_request("the high watermark can't be above the capacity")
+    :below_initial_depth => error.bad_request("the capacity can't be below the initial depth")
   }
 
   error.with_field(problem, "{list_name}[{refused.position}]")

@@ -26,10 +26,14 @@ pub data Stage {
   capacity: Items,
   high_watermark: Items,
   low_watermark: Items,
+  initial_depth: Items = 0,  // The items in the queue before step 1.
 }
   where low_watermark < high_watermark, "the low watermark must be below the high watermark",
     1 <= low_watermark, "the low watermark must be at least 1, since no queue falls below 0",
-    high_watermark <= capacity, "the high watermark can't be above the capacity"
+    high_watermark <= capacity, "the high watermark can't be above the capacity",
+    initial_depth <= capacity, "the initial depth can't be above the capacity"
+
+pub Stage is Json { omits_defaults = true }
 
 // Adds `extra_rate` for `length` steps, beginning at step `start`, and again every `period` steps.
 pub data Burst { start: Steps, length: Steps, extra_rate: Rate, period: Steps? = none }
@@ -44,6 +48,9 @@ pub data Scenario { steps: Steps, arrivals: Arrivals, stages: Stages }
   where has_distinct_names(stages), "each stage needs a name of its own"
 
 pub Scenario is Json
+
+// How many items the queues start with, all together.
+pub fn Scenario.initial_items(self) -> Int { @stages.sum(stage => stage.initial_depth) }
 
 // Whether the two are the same apart from their stages' settings, so that runs can be compared.
 pub fn Scenario.is_comparable_to(self, other: Scenario) -> Bool {

@@ -42,14 +42,15 @@ pub fn Columns.words(self, title: Str) -> List<Text> {
   @cells.get(title) else panic("no such column")
 }
 
-fn Columns.numbers(self, title: Str) -> List<Int> {
+pub fn Columns.numbers(self, title: Str) -> List<Int> {
   @words(title).map(cell => cell.to_int() else panic("not a number"))
 }
 
-fn Columns.pauses(self, title: Str) -> Pauses {
+pub fn Columns.pauses(self, title: Str) -> Pauses {
   states = @words(title)
-  count = states.count(state => state == "pauses")
-  Pauses { count, steps: count + states.count(state => state == "paused") }
+  begun = states.count(state => state == "pauses")
+  earlier = if states[0] is "paused" | "resumes" { 1 } else { 0 }
+  Pauses { count: earlier + begun, steps: begun + states.count(state => state == "paused") }
 }
 
 test "a reader of the sheet sees every rule kept" (sketch: Sketch) {
@@ -64,7 +65,12 @@ test "a reader of the sheet sees every rule kept" (sketch: Sketch) {
     for row, depth in columns.numbers("{stage.name}: queue") {
       accounted_for[row] += depth + in_service[row]
       expect 0 <= depth <= stage.capacity
-      was_paused = row > 0 and states[row - 1] is "pauses" | "paused"
+      was_paused = if row == 0 {
+        stage.initial_depth >= stage.high_watermark
+      } else {
+        states[row - 1] is "pauses" | "paused"
+      }
+
       expect match states[row] {
         "running" => not was_paused and depth < stage.high_watermark
         "pauses" => not was_paused and depth >= stage.high_watermark
@@ -85,10 +91,14 @@ test "a reader of the sheet sees that nothing gets past what's paused" (sketch: 
   scenario = sketch.scenario(steps: 60, scale: each(1, largest_scale))
   columns = columns_of(scenario)
 
-  // In each row, how many items have got past the feeder.
+  // In each row, how many items have got past the feeder, and how many started past it.
   var passed = columns.numbers("arrived"), feeder = "source state"
+  var started = scenario.stages.sum(stage => stage.initial_depth)
   for stage in scenario.stages {
     states = columns.words(feeder)
+    expect passed[0] >= started
+    if states[0] is "paused" | "resumes" { expect passed[0] == started }
+    started -= stage.initial_depth
     for row in 1..passed.size {
       expect passed[row] >= passed[row - 1]
       if states[row - 1] is "pauses" | "paused" { expect passed[row] == passed[row - 1] }

@@ -11,6 +11,7 @@ import ./station { keeps_rate, Station }
 pub type Simulation {
   pub readonly source: Source,
   pub readonly stations: List<Station>,
+  pub readonly initial_items: Int,  // How many items the queues started with.
   pub readonly finished: Int = 0,
   pub readonly step: Int = 0,  // How many steps have run.
 }
@@ -23,18 +24,31 @@ pub type Simulation {
   claim @source.arrived == @stations.sum(station => station.held()) + @finished
 
   // Each item that has fallen due is in the backlog or has arrived, and no other item is.
-  claim @source.due_units == due_through(@source.arrivals, @step)
-  claim @source.backlog() + @source.arrived == due_through(@source.arrivals, @step) / 1000
+  claim @source.due_units == @initial_items * 1000 + due_through(@source.arrivals, @step)
+  claim @source.backlog() + @source.arrived
+    == @initial_items + due_through(@source.arrivals, @step) / 1000
 
 pub fn Simulation.new(scenario: Scenario) -> Simulation {
-  claim result.step == 0 and result.source.arrived == 0
+  claim result.step == 0 and result.finished == 0 and result.source.backlog() == 0
   claim result.source.arrivals == scenario.arrivals
   claim result.stations.size == scenario.stages.size
   claim every at, stage in scenario.stages { result.stations[at].queue.stage == stage }
 
+  // Each queue has just the items that were given for it, and its feeder is paused if they reach
+  // the high watermark. Nothing is in service.
+  claim result.initial_items == scenario.stages.sum(stage => stage.initial_depth)
+  claim every at, stage in scenario.stages {
+    result.stations[at].queue.depth == stage.initial_depth
+      and result.stations[at].queue.is_feeder_paused
+        == (stage.initial_depth >= stage.high_watermark)
+      and result.stations[at].in_service == 0
+  }
+
+  initial_items = scenario.initial_items()
   Simulation {
-    source: Source(scenario.arrivals),
+    source: Source(scenario.arrivals, initial_items),
     stations: scenario.stages.map(stage => Station(stage)),
+    initial_items,
   }
 }
 
@@ -65,7 +79,7 @@ spec fn is_next_full(stations: [Station], stage: Int) -> Bool {
 
 pub fn Simulation.advance(edit self) {
   claim @step == old @step + 1 and @stations.size == old @stations.size
-  claim @source.arrivals == old @source.arrivals
+  claim @source.arrivals == old @source.arrivals and @initial_items == old @initial_items
   claim every at, before in old @stations {
     @stations[at].queue.stage == before.queue.stage
       and follows_watermarks(before.queue, @stations[at].queue)

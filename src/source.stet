@@ -4,8 +4,8 @@ import ./scenario { units_per_item, Arrivals, Burst }
 
 pub type Source {
   pub readonly arrivals: Arrivals,
-  pub readonly due_units: Int = 0,  // All that has fallen due, with any fraction of the next item.
-  pub readonly arrived: Int = 0,
+  pub readonly due_units: Int,  // All that has fallen due, with any fraction of the next item.
+  pub readonly arrived: Int,
 }
   claim 0 <= @arrived * units_per_item <= @due_units
 
@@ -31,10 +31,14 @@ pub spec fn due_through(arrivals: Arrivals, last: Int) -> Int {
   if last <= 0 { 0 } else { due_through(arrivals, last - 1) + due_in(arrivals, last) }
 }
 
-pub fn Source.new(arrivals: Arrivals) -> Source {
-  claim result.arrivals == arrivals and result.due_units == 0 and result.arrived == 0
+// The items that the queues start with count as having fallen due and arrived. No total is read
+// before the end of step 1, so that's when they seem to have.
+pub fn Source.new(arrivals: Arrivals, initial_items: Int = 0) -> Source {
+  require initial_items >= 0
+  claim result.arrivals == arrivals and result.arrived == initial_items
+  claim result.due_units == initial_items * 1000
 
-  Source { arrivals }
+  Source { arrivals, due_units: initial_items * units_per_item, arrived: initial_items }
 }
 
 // The items that are due, but that the first queue hasn't accepted.

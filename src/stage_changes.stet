@@ -30,7 +30,14 @@ pub fn Watermarks.as_change(self) -> Change {
 
 // `position` is that of the change in its list.
 pub data Refused { position: Int, reason: Reason }
-pub type Reason = unknown_stage | repeated_stage | low_not_below_high | low_is_zero | above_capacity
+
+pub type Reason =
+  | unknown_stage
+  | repeated_stage
+  | low_not_below_high
+  | low_is_zero
+  | above_capacity
+  | below_initial_depth
 
 // Returns the scenario with these changes, and no others.
 pub fn apply(scenario: Scenario, changes: [Change]) -> Scenario {
@@ -41,7 +48,10 @@ pub fn apply(scenario: Scenario, changes: [Change]) -> Scenario {
   }
 
   claim if succeeds {
-    every at, stage in scenario.stages { result.stages[at].name == stage.name }
+    every at, stage in scenario.stages {
+      result.stages[at].name == stage.name
+        and result.stages[at].initial_depth == stage.initial_depth
+    }
   }
 
   // Each stage gets the settings that were asked for, and keeps the rest.
@@ -55,7 +65,9 @@ pub fn apply(scenario: Scenario, changes: [Change]) -> Scenario {
   var stages = copy scenario.stages
   for position, change in changes {
     invariant every at, stage in scenario.stages {
-      stages[at].name == stage.name and is_as_asked(stage, stages[at], changes[..position])
+      stages[at].name == stage.name
+        and stages[at].initial_depth == stage.initial_depth
+        and is_as_asked(stage, stages[at], changes[..position])
     }
 
     invariant every done in 0..position { fits(scenario, changes, done) }
@@ -80,7 +92,8 @@ fn Change.applied_to(self, stage: Stage) -> Stage {
   if low_watermark >= high_watermark { fail Reason.low_not_below_high }
   if low_watermark == 0 { fail Reason.low_is_zero }
   if high_watermark > capacity { fail Reason.above_capacity }
-  Stage { name: stage.name, service_rate, capacity, high_watermark, low_watermark }
+  if capacity < stage.initial_depth { fail Reason.below_initial_depth }
+  Stage { ..stage, service_rate, capacity, high_watermark, low_watermark }
 }
 
 spec fn is_as_asked(before: Stage, after: Stage, changes: [Change]) -> Bool {
@@ -105,5 +118,6 @@ spec fn fits(scenario: Scenario, changes: [Change], position: Int) -> Bool {
         <= (change.low_watermark else stage.low_watermark)
         < (change.high_watermark else stage.high_watermark)
         <= (change.capacity else stage.capacity)
+      and stage.initial_depth <= (change.capacity else stage.capacity)
   }
 }

@@ -28,3 +28,11 @@ test "a change that doesn't fit the scenario is refused" {
       and e == Refused { position: 1, reason }
   }
 }
+
+test "a stage keeps its initial depth, so its capacity can't go below that" {
+  filled = examples.starting_with(examples.slow_sink(), [1, 3])
+  smaller = Change { stage: "store", capacity: 3, high_watermark: 2, low_watermark: 1 }
+  expect apply(filled, [smaller]).stages.map(stage => stage.initial_depth) == [1, 3]
+  expect apply(filled, [Change { ..smaller, capacity: 2 }]) fails e
+    and e == Refused { position: 0, reason: :below_initial_depth }
+}

@@ -11,7 +11,7 @@ pub type Station {
   claim if @in_service == 0 { @progress == 0 }  // An idle stage has saved up nothing.
 
 pub fn Station.new(stage: Stage) -> Station {
-  claim result.queue.stage == stage and result.held() == 0
+  claim result.queue == Queue(stage) and result.in_service == 0
 
   Station { queue: Queue(stage) }
 }
