@@ -10,10 +10,11 @@ import server/scenarios {
 }
 import server/two_worlds
 import server/verbs { Verbs }
-import ./examples { Sketch }
+import ./delays { figures, Delays }
+import ./examples { starting_with, Sketch }
 import ./report { Report }
 import ./scenario { max_capacity, Arrivals, Rate, Scenario, Stage }
-import ./sheet { columns_of, sheet_text }
+import ./sheet { columns_of, read_columns, sheet_text, Columns }
 import ./state { Pipeline, Run }
 import ./unlucky_disk { UnluckyDisk, UnluckyWrites, WriteCounter }
 
@@ -650,6 +651,132 @@ test "each run is its pipeline with just the settings that it asked for, or is r
   })
 }
 
+// The spreadsheet of a run that's in a pipeline's reply.
+fn sheet_of(client: TestClient, pipeline: Reply, run_at: Int) -> Columns {
+  path = "/pipelines/{pipeline.text_at("id")}/runs/{pipeline.text_at("runs.{run_at}.id")}"
+  read_columns(client.get("{path}/sheet.csv").body)
+}
+
+// A run's figures at the source, and from end to end.
+fn delays_in(pipeline: Reply, run_at: Int) -> (Text, Text) {
+  found = json.decode<Delays>(pipeline.json_at("runs.{run_at}.delays"))
+  (figures(found.at_source), figures(found.end_to_end))
+}
+
+test "a queue starts with its items, which fall due and arrive in step 1" with scenarios {
+  parse = Stage { ..stage_of("parse", 2, capacity: 10, high: 8, low: 4), initial_depth: 5 }
+  with_server(() => {
+    ann = sign_up("ann")
+    id = add_finished(ann, Scenario { ..steady(0, [parse]), steps: 6 })
+    _ = try_stages(ann, id, "down", `{"stage":"parse","service_rate":0}`)
+    shown = when_finished(ann, id)
+
+    baseline = sheet_of(ann, shown, 0)
+    expect baseline.numbers("parse: queue") == [3, 1, 0, 0, 0, 0]
+    expect baseline.numbers("finished") == [0, 2, 4, 5, 5, 5]
+    expect baseline.numbers("arrived") == List.filled(6, 5)
+    expect shown.int_at("runs.0.summary.stages.0.peak_depth") == 3
+    expect delays_in(shown, 0) == ("5 0.00 0 0 0 0 0 -", "5 1.80 2 3 3 3 0 -")
+
+    expect sheet_of(ann, shown, 1).numbers("parse: queue") == List.filled(6, 5)
+    expect shown.int_at("runs.1.summary.source.pauses.count") == 0
+    expect delays_in(shown, 1).1 == "0 - - - - - 5 5"
+  })
+}
+
+test "each queue's items come on top of the arrivals" with scenarios {
+  parse = stage_of("parse", 2, capacity: 10, high: 8, low: 4)
+  store = stage_of("store", 1, capacity: 10, high: 8, low: 4)
+  scenario = starting_with(Scenario { ..steady(1, [parse, store]), steps: 8 }, [3, 5])
+  with_server(() => {
+    ann = sign_up("ann")
+    shown = when_finished(ann, add_finished(ann, scenario))
+    columns = sheet_of(ann, shown, 0)
+    titles = ["arrived", "parse: queue", "parse: in service", "store: queue", "store: in service"]
+    expect titles.map(title => columns.numbers(title)[0]) == [9, 2, 2, 4, 1]
+    expect shown.int_at("runs.0.summary.arrived") == 16
+    expect shown.int_at("runs.0.summary.finished") == 7
+    for part in ["source", "stages.0", "stages.1"] {
+      expect shown.int_at("runs.0.summary.{part}.pauses.count") == 0
+    }
+
+    expect delays_in(shown, 0).1 == "7 4.00 4 7 7 7 9 7"
+  })
+}
+
+test "every run starts with its pipeline's items, and the replies show them" with scenarios {
+  with_server(() => {
+    ann = sign_up("ann")
+    id = add_finished(ann, starting_with(examples.ingest(), [150, 50]))
+    _ = try_stages(ann, id, "faster", `{"stage":"store","service_rate":10}`)
+    _ = ann.post("/pipelines/{id}/runs", run_json("narrow", "store", high: 40, low: 20))
+    shown = when_finished(ann, id)
+    for path in ["scenario", "runs.0.scenario", "runs.1.scenario", "runs.2.scenario"] {
+      expect [0, 1].map(at => shown.int_at("{path}.stages.{at}.initial_depth")) == [150, 50]
+    }
+
+    expect shown.int_at("runs.0.summary.arrived") == 3560
+    expect shown.int_at("runs.0.summary.finished") == 3544
+    expect shown.int_at("runs.0.summary.source.peak_backlog") == 216
+    expect delays_in(shown, 0) == ("3560 3.21 0 20 33 34 0 -", "3544 24.36 24 53 60 63 16 3")
+
+    faster = sheet_of(ann, shown, 1)
+    expect faster.numbers("parse: queue")[0] == 139 and faster.numbers("store: queue")[0] == 40
+    expect delays_in(shown, 1).1 == "3544 9.15 5 22 24 24 16 3"
+
+    // Store's 50 items are above this run's own high watermark, so parse starts paused.
+    narrow = sheet_of(ann, shown, 2)
+    expect narrow.words("parse: state")[0] == "paused" and narrow.numbers("parse: queue")[0] == 154
+  })
+}
+
+test "an initial depth has to be a whole number from 0 to the capacity" with scenarios {
+  with_server(() => {
+    ann = sign_up("ann")
+    for (depth, status) in [
+      ("-1", 400),
+      ("2.5", 400),
+      (`"ten"`, 400),
+      (`"3"`, 400),
+      ("null", 400),
+      ("5", 400),
+      ("0", 201),
+      ("4", 201),
+    ] {
+      given = "\"capacity\":4,\"initial_depth\":{depth}"
+      reply = ann.post("/pipelines", pipeline_json("ingest").replace(`"capacity":4`, given))
+      expect reply.status() == status
+      if status == 400 {
+        expect reply.text_at("field").starts_with("scenario.stages[1]")
+      }
+    }
+
+    expect ann.get("/pipelines").int_at("pipelines.size") == 2
+  })
+}
+
+test "a run can't give an initial depth, or a capacity that's below one" with scenarios {
+  with_server(() => {
+    ann = sign_up("ann")
+    id = add_finished(ann, starting_with(examples.ingest(), [150, 50]))
+    for (entries, field) in [
+      (`{"stage":"store","initial_depth":10}`, "stages[0].initial_depth"),
+      (`{"stage":"store","initial_depth":50}`, "stages[0].initial_depth"),
+      (`{"stage":"parse"},{"stage":"store","capacity":49,"high_watermark":40}`, "stages[1]"),
+    ] {
+      reply = try_stages(ann, id, "bad", entries)
+      expect reply.status() == 400 and reply.text_at("field") == field
+    }
+
+    marks = `{"stage":"store","high_watermark":60,"low_watermark":9,"initial_depth":10}`
+    expect ann.post("/pipelines/{id}/runs", changes_json("bad", [marks])).status() == 400
+    expect ann.get("/pipelines/{id}").int_at("runs.size") == 1
+
+    just_fits = `{"stage":"store","capacity":50,"high_watermark":40}`
+    expect try_stages(ann, id, "full", just_fits).status() == 201
+  })
+}
+
 // This takes the pauses from the spreadsheet, so that it doesn't share the summary's bookkeeping.
 fn stages_to_warn_of(scenario: Scenario) -> List<Text> {
   columns = columns_of(scenario)
@@ -1230,7 +1357,11 @@ test "a scenario is accepted at each limit, and refused just past it" with scena
 // send that route one here.
 fn set_up_customer(name: Str) -> Customer {
   (owner, spare) = (sign_up(name), log_in(name))
-  id = owner.post("/pipelines", pipeline_json(name).replace("parse", name)).text_at("id")
+  described = json.object()
+    .put("name", name)
+    .put("scenario", starting_with(examples.slow_sink(), [1, 2]))
+    .finish()
+  id = owner.post("/pipelines", described.replace("parse", name)).text_at("id")
   _ = owner.post("/pipelines/{id}/runs", run_json(name, "store", 2, 1))
   _ = try_stages(
     owner,
@@ -1252,6 +1383,7 @@ test "no sequence of requests breaks a rule" (seed: request_search.Seed) with sc
 }
 
 test "nobody else can tell that Ann has a pipeline" with scenarios {
+  set_time_limit(2m)
   two_worlds.run(with_server, worlds => {
     (ann, bo) = (set_up_customer("ann").people[0], set_up_customer("bo").people[0])
     _ = worlds.secretly(
@@ -1263,6 +1395,7 @@ test "nobody else can tell that Ann has a pipeline" with scenarios {
 }
 
 test "nobody else can tell that Ann has added a run to a pipeline" with scenarios {
+  set_time_limit(2m)
   two_worlds.run(with_server, worlds => {
     (ann, bo) = (set_up_customer("ann").people[0], set_up_customer("bo").people[0])
     id = ann.get("/pipelines").text_at("pipelines.0.id")

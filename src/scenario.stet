@@ -52,12 +52,15 @@ pub Scenario is Json
 // How many items the queues start with, all together.
 pub fn Scenario.initial_items(self) -> Int { @stages.sum(stage => stage.initial_depth) }
 
-// Whether the two are the same apart from their stages' settings, so that runs can be compared.
+// Whether the two are the same apart from their stages' rates, capacities and watermarks, so that
+// runs can be compared.
 pub fn Scenario.is_comparable_to(self, other: Scenario) -> Bool {
   @steps == other.steps
     and @arrivals == other.arrivals
     and @stages.size == other.stages.size
-    and every at, stage in @stages { stage.name == other.stages[at].name }
+    and every at, stage in @stages {
+      stage.name == other.stages[at].name and stage.initial_depth == other.stages[at].initial_depth
+    }
 }
 
 fn has_distinct_names(stages: [Stage]) -> Bool {

@@ -30,8 +30,9 @@ test "a sheet has each step's depths, pauses and resumes" {
 // A sheet's columns, by their titles.
 pub type Columns { cells: Map<Text, List<Text>> }
 
-pub fn columns_of(scenario: Scenario) -> Columns {
-  text = sheet_text(scenario)
+pub fn columns_of(scenario: Scenario) -> Columns { read_columns(sheet_text(scenario)) }
+
+pub fn read_columns(text: Str) -> Columns {
   rows = text.lines().map(line => line.split(',').map(cell => "{cell}"))
   var cells = Map<Text, List<Text>>()
   for at, title in rows[0] { cells[title] = rows[1..].map(row => row[at]) }

@@ -104,13 +104,14 @@ test "a run changes only by getting its report and its delays, once each" {
 
 // Scenarios that each differ from the pipeline's in one way other than their stages' settings.
 fn other_scenarios() -> List<Scenario> {
-  var others = List.filled(6, examples.slow_sink())
+  var others = List.filled(7, examples.slow_sink())
   others[0].steps = 7
   others[1].arrivals.rate = 1
   others[2].stages = [others[2].stages[0]]
   others[3].stages = others[3].stages + [Stage { ..others[3].stages[0], name: "extra" }]
   others[4].stages = others[4].stages.reversed()
   others[5].stages[1] = Stage { ..others[5].stages[1], name: "renamed" }
+  others[6].stages[1] = Stage { ..others[6].stages[1], initial_depth: 1 }
   others
 }
 
