@@ -111,9 +111,17 @@ fn queue_section(at: Size, stage: Stage, runs: [(Text, Run)]) -> Html {
   }
 
   figures = runs.filter_map(((_, run)) => queue_figure(at, run, try run.report, top))
+
+  // Every run has its pipeline's initial depth, so this is said once.
+  start: Html = if stage.initial_depth == 0 {
+    ""
+  } else {
+    "The queue starts with {stage.initial_depth.with_noun("item", "items")}. "
+  }
+
   """
     <h2>Queue of {stage.name}</h2>
-    <p>The charts go from 0 to {top.with_commas()}.</p>
+    <p>{start}The charts go from 0 to {top.with_commas()}.</p>
     <div class="charts">{figures}</div>
     """
 }

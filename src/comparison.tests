@@ -144,3 +144,16 @@ test "every row of the table has as many columns as its heading" {
 
   expect widths == List.filled(5, 14)
 }
+
+test "a queue's heading says how many items it starts with, unless that's none" {
+  (initial_depth, sentence) = each(
+    (0, ""),
+    (1, "The queue starts with 1 item. "),
+    (4000, "The queue starts with 4,000 items. "),
+  )
+
+  stage = Stage { ..examples.slow_sink().stages[1], capacity: 4000, initial_depth }
+  expect queue_section(1, stage, [])
+    .into_text()
+    .starts_with("<h2>Queue of store</h2>\n<p>{sentence}The charts go")
+}

@@ -730,6 +730,20 @@ test "every run starts with its pipeline's items, and the replies show them" wit
   })
 }
 
+test "the page says what each queue starts with, and no row calls that a change" with scenarios {
+  with_server(() => {
+    ann = sign_up("ann")
+    id = add_finished(ann, starting_with(examples.ingest(), [150, 50]))
+    _ = try_stages(ann, id, "faster", `{"stage":"store","service_rate":10}`)
+    _ = when_finished(ann, id)
+    page = ann.get("/pipelines/{id}/comparison").body
+    expect part_of(page, "<h2>Queue of parse</h2>", "</p>").contains("starts with 150 items")
+    expect part_of(page, "<h2>Queue of store</h2>", "</p>").contains("starts with 50 items")
+    expect part_of(page, "<td>faster</td><td class='changes'>", "</td>")
+      == "<div>store: service rate from 6.5 to 10</div>"
+  })
+}
+
 test "an initial depth has to be a whole number from 0 to the capacity" with scenarios {
   with_server(() => {
     ann = sign_up("ann")
