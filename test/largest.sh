@@ -38,11 +38,11 @@ add_runs() {
   done
 }
 
-# pipeline STEPS: 20 stages, each slower than the one before, and 100 repeating bursts.
+# pipeline STEPS: 20 stages, each nearly full and slower than the one before, and 100 repeating bursts.
 pipeline() {
   stages=$(for i in $(seq 20); do
     printf '{"name":"%080d","service_rate":%d.5,"capacity":1000000000,' "$i" $((1000000 - i * 20000))
-    printf '"high_watermark":999999999,"low_watermark":500000000}\n'
+    printf '"high_watermark":999999999,"low_watermark":500000000,"initial_depth":999999998}\n'
   done | paste -sd , -)
   bursts=$(for i in $(seq 100); do
     echo "{\"start\":$i,\"length\":500,\"period\":$((900 + i)),\"extra_rate\":1000000}"
