@@ -97,6 +97,29 @@ warning is a reason to try shorter steps with smaller rates. It doesn't prove th
 The spreadsheet has a row for the end of each step, with each queue's depth, the items in service and
 the totals. The source and each stage have a state: `running`, `pauses`, `paused` or `resumes`.
 
+## Starting with items in the queues
+
+To see how long a pipeline takes to catch up after an outage, give a stage an `initial_depth`. That's
+the number of items in its queue before step 1, from 0 to its capacity:
+
+    {"name": "store", "service_rate": 6.5, "capacity": 100,
+     "high_watermark": 80, "low_watermark": 30, "initial_depth": 50}
+
+- It's 0 if left out, and replies leave out a 0. The comparison page gives any other under the stage's
+  heading.
+- Nothing starts in service. The stage takes these items from step 1 on, like any others.
+- They come on top of the arrival pattern. For the totals and the delays, they fall due and arrive in
+  step 1.
+- Every run starts with its pipeline's items. A new run gets 400 if it gives `initial_depth`, or a
+  capacity that's below it.
+- The spreadsheet's first row is still the end of step 1. The summary and the charts go by the rows, so
+  a peak can be below the initial depth.
+- If a queue starts at or above that run's high watermark, whatever feeds it starts paused. Its first
+  row then says `paused` or `resumes`, and that counts as one pause.
+
+Once this version has saved a pipeline or a run, an earlier one may refuse the data, so take a backup
+before upgrading.
+
 ## Delays
 
 Items keep their order. So item k falls due in the first step that ends with backlog plus arrived at k
@@ -120,13 +143,15 @@ Once any run has delays, an earlier version refuses the data, so take a backup b
 ## What's proved and what's tested
 
 Proved of the simulator, for every scenario and step:
+- Each queue starts with exactly its initial depth, and nothing starts in service. Whatever feeds it
+  starts paused exactly if that depth is at or above the high watermark.
 - No queue holds more than its capacity.
 - A stage or the source pauses exactly when the queue after it reaches the high watermark, and resumes
   exactly when that falls below the low one. While it's paused, it takes and hands on nothing.
 - Nothing is left paused by an empty queue, or running into a full one.
 - Each item that has arrived is in a queue, in service or finished.
-- Items fall due exactly as the rate and the bursts say, and each is in the backlog or has arrived.
-  A source that isn't paused only keeps items back if the first queue is full.
+- Items fall due exactly as the initial depths, the rate and the bursts say, and each is in the backlog
+  or has arrived. A source that isn't paused only keeps items back if the first queue is full.
 - A stage that isn't paused does exactly a step's work, or finishes all that it has in service. It
   only does less if it fills the next queue, and then by a whole number of items, so it keeps the
   fraction of one that it would have had. It takes just the items that it needs for the next step, or
@@ -152,17 +177,18 @@ Proved of a run's report:
 Proved of the service, assuming that the library's sign-in and store work:
 - Applying other settings gives each named stage the ones that were asked for, and changes nothing
   else. It's refused exactly if a stage is unknown or named twice, or wouldn't have 1 ≤ low watermark
-  < high watermark ≤ capacity. That the route passes on what was sent is only tested.
-- A new run differs from its pipeline only in its stages' rates, capacities and watermarks. No change
-  edits a pipeline's or a run's scenario, or a result once it's stored, except to add the delays to a
-  result that has none.
+  < high watermark ≤ capacity and room for its initial depth. That the route passes on what was sent is
+  only tested.
+- A new run differs from its pipeline only in its stages' rates, capacities and watermarks, so it has
+  the same initial depths. No change edits a pipeline's or a run's scenario, or a result once it's
+  stored, except to add the delays to a result that has none.
 - A change touches only the pipelines and runs of the member that it's made for.
 - Looking up a pipeline or a run by its id gives the same row, or the same refusal, whatever other
   members have stored. The proof doesn't cover lists, or the rest of a reply.
 
-Checked at run time: a low watermark that isn't below its high one is refused as it's read, and a
-stored row is read only for its owner. Each change is checked against the quotas, for a run without a
-pipeline, and for a report that lacks one of its run's stages.
+Checked at run time: a low watermark that isn't below its high one, or an initial depth above the
+capacity, is refused as it's read, and a stored row is read only for its owner. Each change is checked
+against the quotas, for a run without a pipeline, and for a report that lacks one of its run's stages.
 
 Only tested:
 - That the simulator agrees with a model that moves one item at a time, with rates in thousandths and
@@ -173,6 +199,8 @@ Only tested:
   spreadsheet. test/stored.sh opens that version's data.
 - That runs which were stored before there were delays get them, even after a crash, and that no new
   run waits for all of that. test/upgrade.sh opens that version's data.
+- That a run whose queues start empty is as it was before there were initial depths, whether it's
+  stored or new. test/empty_queues.sh opens that version's data.
 - The spreadsheets and pages. Tests check the capacities, the order of pauses and resumes and the count
   of items in the spreadsheet itself, and compare it with the summary, the delays and the charts. A
   long one is checked where its batches meet.

@@ -1,10 +1,12 @@
 // A service that simulates backpressure in a pipeline of bounded queues. NOTES.md lists the rules
 // that must always hold. This is what enforces them:
-// - Bad watermarks are refused: the `where` clauses on scenario.Stage.
+// - Bad watermarks and initial depths are refused: the `where` clauses on scenario.Stage.
 // - Capacities, watermarks and the count of items: the claims in queue.stet and simulation.stet.
 // - Service rates and arrivals: the claims in station.stet, source.stet and simulation.stet.
 // - A run has its pipeline's stages and the settings that were asked for: the claims in
 //   stage_changes.stet, and `State.rules`.
+// - A run starts with its pipeline's items: the claims on `Simulation.new`, and `State.rules`. One
+//   whose queues start empty is as it always was: pinned.tests and test/empty_queues.sh.
 // - A sheet shows the run that was summarized: sheet.tests, and for old runs pinned.tests.
 // - Each run gets its result, and an old one its delays: the sweeps in workers.stet. Neither ever
 //   changes: `State.rules`.
