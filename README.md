@@ -148,41 +148,43 @@ Proved of the simulator, for every scenario and step:
 - No queue holds more than its capacity.
 - A stage or the source pauses exactly when the queue after it reaches the high watermark, and resumes
   exactly when that falls below the low one. While it's paused, it takes and hands on nothing.
-- Nothing is left paused by an empty queue, or running into a full one.
+- Whatever feeds a full queue is paused, and whatever feeds an empty one isn't.
 - Each item that has arrived is in a queue, in service or finished.
 - Items fall due exactly as the initial depths, the rate and the bursts say, and each is in the backlog
   or has arrived. A source that isn't paused only keeps items back if the first queue is full.
-- A stage that isn't paused does exactly a step's work, or finishes all that it has in service. It
-  only does less if it fills the next queue, and then by a whole number of items, so it keeps the
-  fraction of one that it would have had. It takes just the items that it needs for the next step, or
-  all that were queued.
-- Over any stretch of steps, a stage hands on less than one item more than its rate allows.
+- A stage that isn't paused works at exactly its rate, unless it runs out of items in service or fills
+  the next queue. A full queue can delay whole items, but never costs it the work on a part of one.
+- A stage that isn't paused takes just the items that it needs for the next step, or all that are
+  queued if that's fewer.
+- Over any stretch of steps, what a stage hands on never gets a whole item ahead of its rate.
 - A stage that has items and isn't down moves in every step, if it's the last or the next queue is
-  empty. So no watermarks bring a pipeline to a standstill.
+  empty. So no choice of watermarks brings a pipeline to a standstill.
 
-These proofs don't rule out an overflow, which would panic. That's tested at the limits.
-
-Proved of a run's report:
+Proved of a run's report (its summary, charts, warnings and delays), as it's worked out:
 - It has a summary and a chart for each stage, and the summaries are in the stages' order.
 - Its totals account for every item that fell due, and no peak is above its queue's capacity. That
   each figure and chart is the right one is only tested.
 - Its warnings are for just the stages that the rule names, in their order, going by the pauses that
-  its summary counts. That the replies and the page show them is only tested.
+  its summary counts.
 - In each part of its delays, every item that fell due is counted once, and `items` is the summary's
   number that arrived or finished.
-- Given each step's totals, the mean, the percentiles, the longest delay and the oldest pending age
-  are exactly those that following each item would give. That those totals are the spreadsheet's, and
-  that the replies and the page show the figures, is only tested. So is that nothing overflows.
+- The mean, the percentiles, the longest delay and the oldest pending age follow exactly from each
+  step's totals, as "Delays" describes. That those totals are the spreadsheet's is only tested.
+
+The proofs above stop at the calculation. It's only tested that a pipeline is stored as it was sent,
+that each run gets the report of its own scenario, and that the replies and the page show that report.
+It's also only tested that delays which were added to an old run agree with its summary, and that no
+number overflows at the limits, which would panic.
 
 Proved of the service, assuming that the library's sign-in and store work:
-- Applying other settings gives each named stage the ones that were asked for, and changes nothing
-  else. It's refused exactly if a stage is unknown or named twice, or wouldn't have 1 ≤ low watermark
-  < high watermark ≤ capacity and room for its initial depth. That the route passes on what was sent is
+- Trying other settings gives each named stage the ones that were asked for, and changes nothing else.
+  They're refused exactly if a stage is unknown or named twice, or wouldn't have 1 ≤ low watermark <
+  high watermark ≤ capacity and room for its initial depth. That the route passes on what was sent is
   only tested.
 - A new run differs from its pipeline only in its stages' rates, capacities and watermarks, so it has
-  the same initial depths. No change edits a pipeline's or a run's scenario, or a result once it's
-  stored, except to add the delays to a result that has none.
-- A change touches only the pipelines and runs of the member that it's made for.
+  the same initial depths.
+- A stored scenario never changes. Nor does a stored report, except to get delays if it has none.
+- Whatever is saved or deleted for one member leaves the others' pipelines and runs alone.
 - Looking up a pipeline or a run by its id gives the same row, or the same refusal, whatever other
   members have stored. The proof doesn't cover lists, or the rest of a reply.
 
