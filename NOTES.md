@@ -2,18 +2,15 @@
 
 ## Open questions
 
-- The ticket refuses only an `initial_depth` that isn't a whole number of 0 or more, but one above the
-  capacity would break rule 1. So that gets 400 too, as does a run that sets a capacity below it. Should
-  items that don't fit wait somewhere else instead?
-- The ticket doesn't say whether a queue that starts at or above its high watermark has already paused
-  its feeder. Here it has, by rule 2, and that counts as a pause. The other choice is to wait for the
-  end of step 1, when the queue may have dropped below the watermark and would cause no pause.
+None.
 
 ## Rules that must always hold
 
-1. No queue ever holds more than its capacity, even before step 1.
+1. No queue ever holds more than its capacity, even before step 1. So an initial depth above the
+   capacity gets 400, as does a run that sets a capacity below it.
 2. A stage pauses only when the queue after it reaches the high watermark, and resumes only when
-   that queue falls below the low watermark. While it's paused, it moves nothing.
+   that queue falls below the low watermark. While it's paused, it moves nothing. A queue that starts
+   at or above its high watermark has already paused its feeder, and that counts as one pause.
 3. A configuration whose low watermark isn't below its high one is refused. So is a low watermark of
    0, or a high one above the capacity, which makes the smallest capacity 2.
 4. At every step, each item that has arrived is in a queue, in service or finished.
