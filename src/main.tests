@@ -791,6 +791,33 @@ test "a run can't give an initial depth, or a capacity that's below one" with sc
   })
 }
 
+fn caption_of(page: Str, stage: Str, run: Str) -> Text {
+  chart = part_of(part_of(page, "<h2>Queue of {stage}</h2>", "<h2>"), "<b>{run}</b>", "</figure>")
+  part_of(chart, "<figcaption>", "</figcaption>")
+}
+
+test "the page shows the items that a fast stage holds in service" with scenarios {
+  parse = stage_of("parse", 1000, capacity: 200, high: 160, low: 80)
+  store = stage_of("store", 1, capacity: 100, high: 80, low: 30)
+  with_server(() => {
+    ann = sign_up("ann")
+    id = add_finished(ann, Scenario { ..steady(2, [parse, store]), steps: 600 })
+    _ = try_stages(ann, id, "slower", `{"stage":"parse","service_rate":10}`)
+    shown = when_finished(ann, id)
+    expect shown.int_at("runs.0.summary.finished") == 596
+    expect shown.int_at("runs.0.summary.source.pauses.count") == 0
+    expect shown.int_at("runs.1.summary.source.pauses.count") == 3
+    expect_warnings(ann, id, 0, [])
+
+    page = ann.get("/pipelines/{id}/comparison").body
+    expect caption_of(page, "parse", "baseline").contains("Ended with 68 queued and 468 in service")
+    expect caption_of(page, "store", "baseline").contains("Ended with 67 queued and 1 in service")
+    expect caption_of(page, "parse", "slower").contains("Ended with 80 queued and 10 in service")
+    expect caption_of(page, "store", "slower").contains("Ended with 43 queued and 1 in service")
+    expect page.count("counts toward neither its capacity nor its watermarks") == 1
+  })
+}
+
 // This takes the pauses from the spreadsheet, so that it doesn't share the summary's bookkeeping.
 fn stages_to_warn_of(scenario: Scenario) -> List<Text> {
   columns = columns_of(scenario)
