@@ -1,5 +1,6 @@
-import ./examples
+import ./examples { largest_scale, Sketch }
 import ./scenario { Scenario }
+import ./sheet { columns_of }
 
 fn rendered() -> Text {
   scenario = Scenario { ..examples.slow_sink(), steps: 10 }
@@ -156,4 +157,34 @@ test "a queue's heading says how many items it starts with, unless that's none" 
   expect queue_section(1, stage, [])
     .into_text()
     .starts_with("<h2>Queue of store</h2>\n<p>{sentence}The charts go")
+}
+
+// The page's caption for each stage of a run. Its pipeline has other watermarks, so that a caption
+// can't go by those unnoticed.
+fn captions_of(scenario: Scenario) -> List<Text> {
+  stages = scenario.stages.map(stage => Stage { ..stage, high_watermark: 2, low_watermark: 1 })
+  pipeline = Pipeline { name: "ingest", scenario: Scenario { ..scenario, stages } }
+  run = Run { name: "run", scenario, report: report.simulate_to_end(scenario) }
+  page = render("p", pipeline, [("r", run)]).into_text()
+  page.split_text("<figcaption>").list()[1..].map(rest => copy rest.cut_text("</figcaption>").0)
+}
+
+// The number that comes just before these words, or 0 if the caption doesn't have them.
+fn number_before(caption: Str, words: Str) -> Int {
+  (before, some(_)) = caption.cut_text(words) else return 0
+  before.words().last()?.replace(",", "").to_int() else panic("there's no number there")
+}
+
+test "a reader of the page finds every unfinished item, where the sheet has it" (sketch: Sketch) {
+  scenario = sketch.scenario(steps: each(1, 60), scale: each(1, largest_scale))
+  (columns, last) = (columns_of(scenario), scenario.steps - 1)
+  var found = 0
+  for at, caption in captions_of(scenario) {
+    (queued, in_service) = (number_before(caption, "queued"), number_before(caption, "in service"))
+    expect queued == columns.numbers("s{at}: queue")[last]
+    expect in_service == columns.numbers("s{at}: in service")[last]
+    found += queued + in_service
+  }
+
+  expect found == columns.numbers("arrived")[last] - columns.numbers("finished")[last]
 }
