@@ -40,6 +40,8 @@ None.
     given for. They come on top of the arrival pattern, and fall due and arrive in step 1.
 17. Stored runs, and new ones whose queues start empty, have the same summary, delays, warnings and
     spreadsheet as they had before there were initial depths.
+18. What the page says of a run agrees with that run's spreadsheet. Its captions have every item that
+    ended in a queue or in service.
 
 ## Other rules
 

@@ -50,8 +50,9 @@ a new pipeline couldn't have, the answer is 400, and its `field` begins with tha
 
 To compare the runs, open http://127.0.0.1:8080 in a browser, sign in and choose the pipeline. Each
 run's row has the settings that it changed, its delays and its unfinished items, and each chart has
-its own run's settings. The page updates itself as runs finish. While its tab is hidden it holds no
-connection, and it catches up when it's shown.
+its own run's settings, and the items that ended queued and in service at that stage. The page updates
+itself as runs finish. While its tab is hidden it holds no connection, and it catches up when it's
+shown.
 
 | Route | What it does |
 |-|-|
@@ -93,6 +94,19 @@ at least once. A finished run's `warnings` lists them in the stages' order, or i
 
 The comparison page marks that run's row, and explains the warning beside that stage's chart. A
 warning is a reason to try shorter steps with smaller rates. It doesn't prove that the result is off.
+
+A run without warnings may still need shorter steps. A stage can hold about a step's work in service,
+which counts toward neither its capacity nor its watermarks, so a fast one can hide backpressure. Take
+600 steps, arrivals of 2, and these stages:
+
+| Stage | Service rate | Capacity | High watermark | Low watermark |
+|-|-|-|-|-|
+| parse | 1,000 | 200 | 160 | 80 |
+| store | 1 | 100 | 80 | 30 |
+
+The source never pauses, and `warnings` is `[]`. But parse ends with 468 items in service, more than
+both capacities together. In steps a hundredth as long, the source pauses 3 times. So compare the items
+in service in each chart's caption with that queue's watermarks.
 
 The spreadsheet has a row for the end of each step, with each queue's depth, the items in service and
 the totals. The source and each stage have a state: `running`, `pauses`, `paused` or `resumes`.

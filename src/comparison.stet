@@ -25,6 +25,8 @@ pub fn render(id: Str, pipeline: Pipeline, runs: [(Text, Run)]) -> Html {
     <p>Each run lasts {pipeline.scenario.steps.with_noun("step", "steps")}. Delays and ages are in
     steps since an item fell due, and delays leave out the items that didn't get that far. The dashed
     lines are the <span class="high">high</span> and <span class="low">low</span> watermarks.</p>
+    <p>A stage can hold about a step's work in service,
+    which counts toward neither its capacity nor its watermarks.</p>
     <table>
     {table_heading}
     {rows}
@@ -143,6 +145,7 @@ fn queue_figure(at: Size, run: Run, found: Report, top: Int) -> Html {
     {chart.draw(found.charts[at], stage, top)}
     <figcaption>Capacity {stage.capacity.with_commas()}, served at {rate_text(stage.service_rate)} a step.
     Peak {summary.peak_depth.with_commas()}, mean {summary.mean_depth.text().with_commas()}.
+    Ended with {summary.final_depth.with_commas()} queued and {summary.final_in_service.with_commas()} in service.
     {caused}{advice}</figcaption></figure>
     """
 }

@@ -13,7 +13,7 @@
 // - A run warns of just the stages that it should: warnings.stet, for the replies and the page.
 // - Delays count each item once, and are those that the sheet shows: the claims in delays.stet and
 //   report.stet, and sheet.tests.
-// - The page gives each run its own settings: comparison.tests.
+// - The page gives each run its own settings, and agrees with its sheet: comparison.tests.
 // - Members are kept apart: access.stet for reads, and `State.rules` for changes.
 // - Members take turns at the workers: server/work_queue, and in the sweep turns.stet.
 
