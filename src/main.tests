@@ -818,6 +818,24 @@ test "the page shows the items that a fast stage holds in service" with scenario
   })
 }
 
+test "the page explains a pause that began before step 1" with scenarios {
+  parse = Stage { ..stage_of("parse", 8, capacity: 10, high: 8, low: 4), initial_depth: 8 }
+  with_server(() => {
+    ann = sign_up("ann")
+    id = add_finished(ann, Scenario { ..steady(0, [parse]), steps: 4 })
+    _ = try_stages(ann, id, "higher", `{"stage":"parse","high_watermark":9}`)
+    shown = when_finished(ann, id)
+    expect shown.json_at("runs.0.summary.source.pauses") == `{"count":1,"steps":0}`
+    expect not sheet_of(ann, shown, 0).words("source state").has("pauses")
+
+    page = ann.get("/pipelines/{id}/comparison").body
+    baseline = caption_of(page, "parse", "baseline")
+    expect baseline.contains("Paused the source 1 time, for 0 steps.")
+    expect baseline.contains("includes a pause that began before step 1, which has no")
+    expect caption_of(page, "parse", "higher").ends_with("Never paused the source.")
+  })
+}
+
 // This takes the pauses from the spreadsheet, so that it doesn't share the summary's bookkeeping.
 fn stages_to_warn_of(scenario: Scenario) -> List<Text> {
   columns = columns_of(scenario)
