@@ -188,3 +188,18 @@ test "a reader of the page finds every unfinished item, where the sheet has it" 
 
   expect found == columns.numbers("arrived")[last] - columns.numbers("finished")[last]
 }
+
+test "a reader of the page can find each of its pauses in the sheet, or is told why not" (
+  sketch: Sketch,
+) {
+  scenario = sketch.scenario(steps: each(1, 60), scale: each(1, largest_scale))
+  columns = columns_of(scenario)
+  for at, caption in captions_of(scenario) {
+    states = columns.words(if at == 0 { "source state" } else { "s{at - 1}: state" })
+    without_a_row = caption.count("before step 1")
+    expect number_before(caption, " time") - without_a_row == states.count(it => it == "pauses")
+
+    stage = scenario.stages[at]
+    expect (without_a_row == 1) == (stage.initial_depth >= stage.high_watermark)
+  }
+}
