@@ -41,7 +41,8 @@ None.
 17. Stored runs, and new ones whose queues start empty, have the same summary, delays, warnings and
     spreadsheet as they had before there were initial depths.
 18. What the page says of a run agrees with that run's spreadsheet. Its captions have every item that
-    ended in a queue or in service.
+    ended in a queue or in service. One says that its count includes a pause with no `pauses` row
+    exactly when its queue starts at or above that run's high watermark.
 
 ## Other rules
 

@@ -129,7 +129,8 @@ the number of items in its queue before step 1, from 0 to its capacity:
 - The spreadsheet's first row is still the end of step 1. The summary and the charts go by the rows, so
   a peak can be below the initial depth.
 - If a queue starts at or above that run's high watermark, whatever feeds it starts paused. Its first
-  row then says `paused` or `resumes`, and that counts as one pause.
+  row then says `paused` or `resumes`, and that counts as one pause. It has no `pauses` row, and that
+  queue's caption on the comparison page says so.
 
 Once this version has saved a pipeline or a run, an earlier one may refuse the data, so take a backup
 before upgrading.

@@ -132,6 +132,12 @@ fn queue_figure(at: Size, run: Run, found: Report, top: Int) -> Html {
   (stage, summary) = (run.scenario.stages[at], found.summary.stages[at])
   feeder: Str = if at == 0 { "the source" } else { run.scenario.stages[at - 1].name }
   caused = describe_pauses(feeder, found.summary.pauses_caused_by(at))
+  early_pause: Html = if stage.initial_depth >= stage.high_watermark {
+    " The count includes a pause that began before step 1, which has no “pauses” row in the spreadsheet."
+  } else {
+    ""
+  }
+
   has_warning = warnings.for_run(run.scenario, found.summary).any(it => it.stage == stage.name)
   advice: Html = if has_warning {
     "<p class='warning'>The step may be too long for this queue. Try shorter steps with smaller rates.</p>"
@@ -146,7 +152,7 @@ fn queue_figure(at: Size, run: Run, found: Report, top: Int) -> Html {
     <figcaption>Capacity {stage.capacity.with_commas()}, served at {rate_text(stage.service_rate)} a step.
     Peak {summary.peak_depth.with_commas()}, mean {summary.mean_depth.text().with_commas()}.
     Ended with {summary.final_depth.with_commas()} queued and {summary.final_in_service.with_commas()} in service.
-    {caused}{advice}</figcaption></figure>
+    {caused}{early_pause}{advice}</figcaption></figure>
     """
 }
 
