@@ -1382,6 +1382,39 @@ test "a bad scenario is refused, with the reason" with scenarios {
   })
 }
 
+// Gives this name to a new pipeline, to a new pipeline's second stage and to a new run. Each has to
+// keep it exactly, or else be refused with that name's field and save nothing.
+fn expect_name(name: Str, is_accepted: Bool) {
+  ann = sign_up("ann")
+  id = add_finished(ann, examples.slow_sink())
+  with_stage =
+    pipeline_json("ingest").replace(`"store"`, json.quote(name)).replace("parse", "store")
+  for (path, body, field, shown_at) in [
+    ("/pipelines", pipeline_json(name), "name", "name"),
+    ("/pipelines", with_stage, "scenario.stages[1].name", "scenario.stages.1.name"),
+    ("/pipelines/{id}/runs", changes_json(name, []), "name", "name"),
+  ] {
+    reply = ann.post(path, body)
+    if is_accepted {
+      expect reply.status() == 201 and reply.text_at(shown_at) == name
+    } else {
+      expect reply.status() == 400 and reply.text_at("field") == field
+    }
+  }
+
+  expect scenarios.stored_rows("runs").size == if is_accepted { 4 } else { 1 }
+}
+
+test "a new name can't begin or end with white space, or hold a control character" with scenarios {
+  name = each(" ", " a", "a\nb", "\u{0}", "store ", "faster ")
+  with_server(() => expect_name(name, is_accepted: false))
+}
+
+test "a name may have spaces inside it, and any letters" with scenarios {
+  name = each("night batch", "größe")
+  with_server(() => expect_name(name, is_accepted: true))
+}
+
 // A valid pipeline, unless one of these numbers is past its limit.
 fn sized_json(stages: Int, bursts: Int, rate: Str, capacity: Int, name_size: Int) -> Text {
   stage = `"service_rate":1,"high_watermark":2,"low_watermark":1`
