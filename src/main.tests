@@ -1415,6 +1415,32 @@ test "a name may have spaces inside it, and any letters" with scenarios {
   with_server(() => expect_name(name, is_accepted: true))
 }
 
+// Characters of each kind, including some that look blank but are neither white space nor controls.
+table Mark         | text: Str  | is_space: Bool | is_control: Bool {
+  letter           | "a"        | false          | false
+  space            | " "        | true           | false
+  no_break_space   | "\u{a0}"   | true           | false
+  line_separator   | "\u{2028}" | true           | false
+  wide_space       | "\u{3000}" | true           | false
+  tab              | "\t"       | true           | true
+  next_line        | "\u{85}"   | true           | true
+  null             | "\u{0}"    | false          | true
+  delete           | "\u{7f}"   | false          | true
+  last_control     | "\u{9f}"   | false          | true
+  zero_width_space | "\u{200b}" | false          | false
+  right_to_left    | "\u{200f}" | false          | false
+  emoji            | "🚰"       | false          | false
+}
+
+test "a name is refused just for white space at an end, or a control anywhere" with scenarios {
+  set_time_limit(2m)
+  mark = each(Mark.all)
+  (before, after) = each(("", ""), ("", "a"), ("a", ""), ("a", "b"))
+  is_at_an_end = before.is_empty() or after.is_empty()
+  is_refused = mark.is_control or mark.is_space and is_at_an_end
+  with_server(() => expect_name("{before}{mark.text}{after}", is_accepted: not is_refused))
+}
+
 // A valid pipeline, unless one of these numbers is past its limit.
 fn sized_json(stages: Int, bursts: Int, rate: Str, capacity: Int, name_size: Int) -> Text {
   stage = `"service_rate":1,"high_watermark":2,"low_watermark":1`

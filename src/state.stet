@@ -3,6 +3,7 @@ import server/private_rows { Private }
 import server/saved_state { Tx }
 import server/store
 import ./access { Viewer }
+import ./names
 import ./report { Report }
 import ./scenario { Name, Scenario }
 
@@ -165,6 +166,19 @@ pub State is saved_state.Stored {
     })
 
     tx.guard_rule("a report has a summary and a chart for each of its run's stages", reports_fit)
+
+    new_names_are_allowed = pipelines.all_changes(before.pipelines, (_, old_row, new_row) => {
+      (none, some(added)) = (old_row, new_row) else return true
+      pipeline = viewer.read(added) else return false
+      names.is_allowed(pipeline.name)
+        and pipeline.scenario.stages.all(stage => names.is_allowed(stage.name))
+    })
+      and runs.all_changes(before.runs, (_, old_row, new_row) => {
+        (none, some(added)) = (old_row, new_row) else return true
+        viewer.read(added) is some(run) and names.is_allowed(run.name)
+      })
+
+    tx.guard_rule("a new name has no outer white space and no controls", new_names_are_allowed)
 
     tx.guard_rule(
       "a member's pipelines are within the quota",

@@ -169,6 +169,22 @@ test "a report has a summary and a chart for each of its run's stages" {
   }
 }
 
+test "a new name has no outer white space and no controls" {
+  rule = "a new name has no outer white space and no controls"
+  (name, expected) = each(("night batch", "allowed"), ("store ", rule), ("a\nb", rule))
+  var with_stage = examples.slow_sink()
+  with_stage.stages[1] = Stage { ..with_stage.stages[1], name }
+  for pipeline in [
+    Pipeline { name, scenario: examples.slow_sink() },
+    Pipeline { name: "ingest", scenario: with_stage },
+  ] {
+    row = Private("ann", pipeline)
+    expect verdict("ann", state => state.pipelines.insert(("ann", "1"), row)) == expected
+  }
+
+  expect save_run("new", Run { ..waiting_run(), name }) == expected
+}
+
 test "a member has at most 200 pipelines" {
   expect is_allowed("ann", state => for i in 1..200 { add_pipeline(edit state, "ann", i) })
   expect not is_allowed("ann", state => for i in 1..201 { add_pipeline(edit state, "ann", i) })
