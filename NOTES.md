@@ -43,6 +43,9 @@ None.
 18. What the page says of a run agrees with that run's spreadsheet. Its captions have every item that
     ended in a queue or in service. One says that its count includes a pause with no `pauses` row
     exactly when its queue starts at or above that run's high watermark.
+19. A new name of a pipeline, a stage or a run doesn't begin or end with white space, or hold a
+    control character. Nothing is trimmed. Whatever was stored still opens and works, under the name
+    that it was given.
 
 ## Other rules
 

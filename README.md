@@ -48,6 +48,12 @@ A new run gives either `stages` or `watermarks`. An entry of `stages` may have a
 Whatever is left out is the pipeline's. If a stage is unknown, is named twice or would become one that
 a new pipeline couldn't have, the answer is 400, and its `field` begins with that entry.
 
+A new name of a pipeline, a stage or a run gets 400, with that name's `field`, if it begins or ends
+with white space or holds a control character. Both are as Unicode defines them, and nothing is
+trimmed. Other names that look blank or alike are allowed, such as a zero-width space, or a Latin "a"
+beside a Cyrillic one. Names that were stored before this rule stay as they are and keep working. The
+home page shows one that has only white space or control characters as "(no name)".
+
 To compare the runs, open http://127.0.0.1:8080 in a browser, sign in and choose the pipeline. Each
 run's row has the settings that it changed, its delays and its unfinished items, and each chart has
 its own run's settings, and the items that ended queued and in service at that stage. The page updates
@@ -205,7 +211,8 @@ Proved of the service, assuming that the library's sign-in and store work:
 
 Checked at run time: a low watermark that isn't below its high one, or an initial depth above the
 capacity, is refused as it's read, and a stored row is read only for its owner. Each change is checked
-against the quotas, for a run without a pipeline, and for a report that lacks one of its run's stages.
+against the quotas, for a run without a pipeline, for a report that lacks one of its run's stages, and
+for a new name that isn't allowed.
 
 Only tested:
 - That the simulator agrees with a model that moves one item at a time, with rates in thousandths and
@@ -218,9 +225,11 @@ Only tested:
   run waits for all of that. test/upgrade.sh opens that version's data.
 - That a run whose queues start empty is as it was before there were initial depths, whether it's
   stored or new. test/empty_queues.sh opens that version's data.
+- That names which were stored before they were checked keep working. test/old_names.sh opens that
+  version's data.
 - The spreadsheets and pages. Tests check the capacities, the order of pauses and resumes and the count
-  of items in the spreadsheet itself, and compare it with the summary, the delays and the charts. A
-  long one is checked where its batches meet.
+  of items in the spreadsheet itself, and compare it with the summary, the delays, the charts and their
+  captions. A long one is checked where its batches meet.
 - That an accepted run finishes after a crash or a full disk, that no reply shows or depends on another
   member's data, and that deleting an account deletes its rows.
 - That deleting a pipeline or a run deletes nothing else of its owner's, and that lists are in order.

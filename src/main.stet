@@ -14,6 +14,7 @@
 // - Delays count each item once, and are those that the sheet shows: the claims in delays.stet and
 //   report.stet, and sheet.tests.
 // - The page gives each run its own settings, and agrees with its sheet: comparison.tests.
+// - A new name can be read: names.stet, and `State.rules`. Old ones still work: test/old_names.sh.
 // - Members are kept apart: access.stet for reads, and `State.rules` for changes.
 // - Members take turns at the workers: server/work_queue, and in the sweep turns.stet.
 

@@ -7,6 +7,7 @@ import server/updates
 import server/verbs { Verbs }
 import ./access
 import ./comparison
+import ./names
 import ./state { database }
 
 const style: Html = embed "style.html"
@@ -77,7 +78,9 @@ fn home(caller: SignedIn<Text>, request: Request) -> Response {
   database.read(request, state => {
     var links = List<Html>()
     for (id, pipeline) in access.pipelines(state, access.viewer_for(caller)) {
-      links.push("<li><a href='/pipelines/{id}/comparison'>{pipeline.name}</a></li>")
+      links.push(
+        "<li><a href='/pipelines/{id}/comparison'>{names.link_text(pipeline.name)}</a></li>"
+      )
     }
 
     list: Html = if links.is_empty() {

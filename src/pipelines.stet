@@ -4,6 +4,7 @@ import server/http { Created, Reply, Request, Response, SignedIn }
 import server/private_rows { Private }
 import server/verbs { Verbs }
 import ./access { Viewer }
+import ./names
 import ./runs { RunView }
 import ./scenario { Name, Scenario }
 import ./state { database, Pipeline, Run, State }
@@ -34,6 +35,9 @@ fn create(caller: SignedIn<Text>, request: Request, new: NewPipeline) -> Respons
   id = runs.new_id(access.newest_pipeline_id(database.state(), access.viewer_for(caller)))
   run_id = runs.new_id(newest: none)
   response = database.write(request, caller, (state, tx) => {
+    names.check("name", new.name)
+    for at, stage in new.scenario.stages { names.check("scenario.stages[{at}].name", stage.name) }
+
     viewer = access.writer_for(tx)
     pipeline = Pipeline { name: new.name, scenario: new.scenario }
     state.pipelines.insert(viewer.pipeline_key(id), Private(tx.user_id, pipeline))

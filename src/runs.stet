@@ -10,6 +10,7 @@ import server/slots
 import server/verbs { Verbs }
 import ./access
 import ./delays { Delays }
+import ./names
 import ./report { Summary }
 import ./scenario { Name, Scenario }
 import ./sheet { Sheet }
@@ -72,6 +73,7 @@ fn create(caller: SignedIn<Text>, request: Request, id: Str, new: NewRun) -> Res
   (list_name, changes) = new.changes()
   run_id = new_id(access.newest_run_id(database.state(), access.viewer_for(caller), id))
   response = database.write(request, caller, (state, tx) => {
+    names.check("name", new.name)
     viewer = access.writer_for(tx)
     pipeline = access.pipeline(state, viewer, id)
     scenario = stage_changes.apply(pipeline.scenario, changes) catch e {
