@@ -1026,6 +1026,50 @@ fn add_pipeline(client: TestClient, i: Int) -> Reply {
   client.with_header("idempotency-key", "key-{i}").post("/pipelines", pipeline_json("p{i}"))
 }
 
+test "a member has at most 5,000 idempotency keys in a day" with scenarios {
+  set_time_limit(5m)
+  with_server(() => {
+    (ann, bo) = (sign_up("ann"), sign_up("bo"))
+    first = add_pipeline(ann, 0)
+    expect ann.delete("/pipelines/{first.text_at("id")}").status() == 204
+    for i in 1..4999 {
+      expect ann.delete("/pipelines/{add_pipeline(ann, i).text_at("id")}").status() == 204
+    }
+
+    // Three requests race for the last key.
+    racing = tasks.map_index(3, i => add_pipeline(ann, 4999 + i).status())
+    expect racing.sorted() == [201, 429, 429]
+    last_id = ann.get("/pipelines").text_at("pipelines.0.id")
+    expect ann.delete("/pipelines/{last_id}").status() == 204
+
+    expect add_pipeline(ann, 6000).status() == 429
+    kill()
+    start([])
+    expect add_pipeline(ann, 6000).status() == 429
+    expect ann.get("/pipelines").int_at("pipelines.size") == 0
+
+    repeated = add_pipeline(ann, 0)
+    expect repeated.status() == 201 and repeated.body == first.body
+    expect add_pipeline(bo, 6000).status() == 201
+    without_key = ann.post("/pipelines", pipeline_json("ingest"))
+    expect without_key.status() == 201
+
+    // The other writes share the limit.
+    path = "/pipelines/{without_key.text_at("id")}"
+    before = when_finished(ann, without_key.text_at("id")).body
+    keyed = ann.with_header("idempotency-key", "another")
+    expect keyed.post("{path}/runs", changes_json("more", [])).status() == 429
+    expect keyed.delete("{path}/runs/{without_key.text_at("runs.0.id")}").status() == 429
+    expect keyed.delete(path).status() == 429
+    expect ann.get(path).body == before
+
+    wait(day - 1h)
+    expect add_pipeline(ann, 6000).status() == 429
+    wait(2h)
+    expect add_pipeline(ann, 6000).status() == 201
+  })
+}
+
 // This runs many times, each with a different fault inside `simulate`: a crash, a power loss, a
 // full disk or a failed sync, at each write and sync in turn.
 test "whatever fails, an accepted run gets its result and a retry doesn't add another"
