@@ -46,6 +46,8 @@ None.
 19. A new name of a pipeline, a stage or a run doesn't begin or end with white space, or hold a
     control character. Nothing is trimmed. Whatever was stored still opens and works, under the name
     that it was given.
+20. A member has at most 5,000 idempotency keys in a day. A request with one more gets 429 and changes
+    nothing. Repeats of kept keys, requests without a key and other members are unaffected.
 
 ## Other rules
 

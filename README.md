@@ -16,8 +16,11 @@ tell it so, with the name that it's reached by:
     STET_BEHIND_PROXY=https HOSTS=simulator.example.com tmp/main
 
 The service is for a team's trusted network, so don't let strangers reach it. Anyone who can may sign
-up, and the quotas don't stop them from filling its memory: they're for each account, and the replies
-that are kept for idempotency keys are outside them.
+up, and the quotas don't stop them from filling its memory, since they're for each account.
+
+A write may have an `Idempotency-Key` header, and for a day a repeat of it gets the first reply. A
+member may have 5,000 keys in a day. A request with one more gets 429 and changes nothing, but repeats
+and requests without a key still work.
 
 Sign up, and describe a pipeline. Its first run, named "baseline", starts in the background.
 
@@ -232,6 +235,7 @@ Only tested:
   captions. A long one is checked where its batches meet.
 - That an accepted run finishes after a crash or a full disk, that no reply shows or depends on another
   member's data, and that deleting an account deletes its rows.
+- That a member's 5,001st idempotency key in a day is refused, even after a restart.
 - That deleting a pipeline or a run deletes nothing else of its owner's, and that lists are in order.
 - That the largest pipeline works, and that one member's long runs don't hold up another's, even after
   a restart, a full disk or a save that fails partway through a backlog. Nor do their downloads.

@@ -15,6 +15,7 @@
 //   report.stet, and sheet.tests.
 // - The page gives each run its own settings, and agrees with its sheet: comparison.tests.
 // - A new name can be read: names.stet, and `State.rules`. Old ones still work: test/old_names.sh.
+// - A member's idempotency keys are limited: `store_options`.
 // - Members are kept apart: access.stet for reads, and `State.rules` for changes.
 // - Members take turns at the workers: server/work_queue, and in the sweep turns.stet.
 
@@ -56,8 +57,13 @@ fn sign_in(request: http.SignInRequest) -> auth.SignIn<Text> {
   members.identify_caller(request, database.members())
 }
 
-// A session is a cookie, since a browser has to open the pages and the spreadsheets.
-const store_options = saved_state.Options { members: members.Options { token_transport: :cookie } }
+const store_options = saved_state.Options {
+  // A session is a cookie, since a browser has to open the pages and the spreadsheets.
+  members: members.Options { token_transport: :cookie },
+
+  // Each key keeps its reply in memory for a day, even if what it added has been deleted.
+  max_idempotency_keys_per_caller: 5000,
+}
 
 // HOSTS lists the names that the server answers to, and DATA is the folder for its data.
 fn main() {
