@@ -1,3 +1,4 @@
+import tasks
 import ./delays { figures }
 import ./examples { largest_scale, Sketch }
 import ./scenario { max_bursts, max_capacity, max_steps, Arrivals, Burst, Stage }
@@ -154,4 +155,13 @@ test "twenty queues that start with 900 million items each have exact totals and
   summary = simulate_to_end(scenario).summary
   expect summary.arrived == 18_000_000_000 and summary.finished == 18_000_000_000
   expect delays_of(scenario).1 == "18000000000 9000.50 9000 17100 17820 18000 0 -"
+}
+
+// The runtime stops a task that takes much more than this when the server's memory is full.
+test "however long a run is, it's simulated in 2 MB" (sketch: Sketch) {
+  set_time_limit(2m)
+  drawn = sketch.scenario(steps: max_steps, scale: largest_scale)
+  scenario = Scenario { ..drawn, stages: [drawn.stages[0]] }
+  found = tasks.isolated(tasks.Limits { memory: 2 << 20 }, f: () => simulate_to_end(scenario))
+  expect found.delays is not none
 }
