@@ -2,7 +2,10 @@
 
 ## Open questions
 
-None.
+- Rule 5 is kept by refusing runs in time, so it can't cover data that already fills 75% of the memory
+  limit when the server starts. That takes a lowered limit, or a backlog that an earlier version
+  accepted. Those runs wait until the limit is raised or something is deleted. Should the server refuse
+  to start then? It starts, since whatever was stored has to open.
 
 ## Rules that must always hold
 
@@ -14,7 +17,8 @@ None.
 3. A configuration whose low watermark isn't below its high one is refused. So is a low watermark of
    0, or a high one above the capacity, which makes the smallest capacity 2.
 4. At every step, each item that has arrived is in a queue, in service or finished.
-5. A run that was accepted gets its result, even after a crash. Its summary and warnings never
+5. A run that was accepted gets its result, even after a crash, and however full memory is with others'
+   data. One that there's no room for gets 507, and nothing is saved. Its summary and warnings never
    change, and nor do its delays once they've been shown.
 6. A run's spreadsheet shows the same run as its summary does, and neither changes, however long ago
    the run was stored.
@@ -71,6 +75,9 @@ None.
 - Anyone who can reach the service may sign up, since it's for a team's trusted network.
 - A member may keep 200 pipelines and 1,000 runs, with 50 in one pipeline. Past that, they get 409.
   Replies that are kept for idempotency keys don't count toward these quotas.
+- Signing up, in or out keeps no idempotency key, so rule 20 doesn't refuse those.
+- Each waiting run is taken to need room for the largest report. So when memory is nearly full, a run
+  that got 507 may be accepted once the others have finished.
 - Pipelines and runs are listed in the order that they were added.
 - Deleting a pipeline deletes its runs, and deleting an account deletes its pipelines.
 - A spreadsheet is made by simulating the stored scenario again, so it can be downloaded while the run

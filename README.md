@@ -18,9 +18,9 @@ tell it so, with the name that it's reached by:
 The service is for a team's trusted network, so don't let strangers reach it. Anyone who can may sign
 up, and the quotas don't stop them from filling its memory, since they're for each account.
 
-A write may have an `Idempotency-Key` header, and for a day a repeat of it gets the first reply. A
-member may have 5,000 keys in a day. A request with one more gets 429 and changes nothing, but repeats
-and requests without a key still work.
+A request that adds or deletes a pipeline or a run may have an `Idempotency-Key` header, and for a day
+a repeat of it gets the first reply. A member may have 5,000 keys in a day. A request with one more gets
+429 and changes nothing, but repeats and requests without a key still work.
 
 Sign up, and describe a pipeline. Its first run, named "baseline", starts in the background.
 
@@ -73,6 +73,21 @@ shown.
 | `GET /pipelines/:id/runs/:run_id/sheet.csv` | Its spreadsheet |
 | `GET /pipelines/:id/comparison` | The comparison page |
 | `GET /pipelines/:id/events` | A server-sent `changed` event whenever its runs change |
+
+## Memory
+
+The server keeps its data in memory, and refuses to start with a limit below 512 MB. The limit is
+`STET_MEMORY`, as in `STET_MEMORY=2G`, or else the container's or the machine's memory.
+
+Allow 360 MB for each member who may use all of their quotas, or 170 MB if they send no idempotency
+keys. At the largest sizes, 1,000 runs take about 120 MB, and the replies for 5,000 keys about 130 MB.
+
+A new pipeline or run gets 507, and saves nothing, if the data and the results of all waiting runs might
+take more than 70% of the limit. So a run that got 201 finishes without anyone deleting anything. When
+memory is nearly full, a long run can take twice as long.
+
+No result can be saved while the data takes 75% of the limit. That can happen if you lower the limit,
+or if an earlier version accepted more runs than fit. Raise the limit, and the waiting runs finish.
 
 ## How it's simulated
 
@@ -193,7 +208,8 @@ Proved of a run's report (its summary, charts, warnings and delays), as it's wor
 - In each part of its delays, every item that fell due is counted once, and `items` is the summary's
   number that arrived or finished.
 - The mean, the percentiles, the longest delay and the oldest pending age follow exactly from each
-  step's totals, as "Delays" describes. That those totals are the spreadsheet's is only tested.
+  step's totals, as "Delays" describes. That those totals are the spreadsheet's is only tested. So is
+  that simulating a run twice is always enough to find its percentiles when memory is short.
 
 The proofs above stop at the calculation. It's only tested that a pipeline is stored as it was sent,
 that each run gets the report of its own scenario, and that the replies and the page show that report.
@@ -235,6 +251,8 @@ Only tested:
   captions. A long one is checked where its batches meet.
 - That an accepted run finishes after a crash or a full disk, that no reply shows or depends on another
   member's data, and that deleting an account deletes its rows.
+- That every accepted run finishes when memory is full, and that simulating one can be done in 2 MB.
+  test/full_memory.sh fills a real server at 512 MB.
 - That a member's 5,001st idempotency key in a day is refused, even after a restart.
 - That deleting a pipeline or a run deletes nothing else of its owner's, and that lists are in order.
 - That the largest pipeline works, and that one member's long runs don't hold up another's, even after

@@ -1,3 +1,23 @@
+import ./scenario { max_bursts, Burst, Rate }
+
+// Measures as a run does. `due` has the totals of the items that fell due, and `reached` of those
+// that got far enough.
+fn measure(due: [Int], reached: [Int]) -> Part {
+  bursts = List.filled_by(due.size - 1, at => {
+    Burst { start: at + 2, length: 1, extra_rate: Rate.units((due[at + 1] - due[at]) * 1000) }
+  })
+
+  var focus = Focus {}
+  for _ in 0..2 {
+    var meter = Meter(Arrivals { rate: 0, bursts }, initial_items: due[0], steps: due.size, focus)
+    for total in reached { meter.record(total) }
+    if meter.part(all_due: due[due.size - 1]) is some(part) { return part }
+    focus = meter.better_focus()
+  }
+
+  panic("the second try has every percentile")
+}
+
 // A part as the ticket writes one, with a dash for a figure that's left out.
 pub fn figures(part: Part) -> Text {
   mean = part.mean.map(found => found.text()) else "-"
@@ -47,7 +67,9 @@ fn least_covering(delays: [Int], percent: Int) -> Int? {
 type Batch = Int where 0 <= it <= 40
 data Step { falling_due: Batch, room: Batch }
 
-test "any totals give the figures that following each item does" (first: Step, rest: List<Step>) {
+type Rest = List<Step> where it.size <= max_bursts
+
+test "any totals give the figures that following each item does" (first: Step, rest: Rest) {
   var due = List<Int>(), reached = List<Int>(), due_so_far = 0, reached_so_far = 0
   for step in [first] + rest {
     due_so_far += step.falling_due

@@ -10,6 +10,8 @@
 // - A sheet shows the run that was summarized: sheet.tests, and for old runs pinned.tests.
 // - Each run gets its result, and an old one its delays: the sweeps in workers.stet. Neither ever
 //   changes: `State.rules`.
+// - A run is only accepted if there's memory for its result: memory.stet, through `State.add_run`.
+//   Simulating it needs next to none: report.tests. test/full_memory.sh tries both.
 // - A run warns of just the stages that it should: warnings.stet, for the replies and the page.
 // - Delays count each item once, and are those that the sheet shows: the claims in delays.stet and
 //   report.stet, and sheet.tests.
@@ -31,6 +33,7 @@ import server/saved_state
 import server/work_queue
 import ./access
 import ./accounts
+import ./memory
 import ./pages
 import ./pipelines
 import ./runs
@@ -78,6 +81,7 @@ fn main() {
 
   // Check the settings first, since opening the data may upgrade it, and that can't be undone.
   http_config.validate(host)
+  memory.check_limit()
   with saved_state.Store = database.open(store_options),
       Simulations = work_queue.new(workers.queue_capacity) {
     // Up to four cores serve requests. They share what's provided above, and each has its own

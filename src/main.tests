@@ -1,5 +1,6 @@
 // These tests run the real server on a simulated network, disk and clock.
 import json
+import runtime
 import tasks
 import server/access_test { Customer }
 import server/private_rows { Private }
@@ -1228,13 +1229,14 @@ fn add_old_pipeline(
   new: OldPipeline,
 ) -> http.Response {
   found = Report { ..report.simulate_to_end(new.scenario), delays: none }
+  room = memory.room()
   database.write(request, caller, (state, tx) => {
     (viewer, id) = (access.writer_for(tx), runs.new_id(newest: none))
     pipeline = Pipeline { name: "old", scenario: new.scenario }
     state.pipelines.insert(viewer.pipeline_key(id), Private(tx.user_id, pipeline))
     for _ in 0..new.run_count {
       run = Run { name: "baseline", scenario: new.scenario, report: found }
-      state.add_run(viewer, id, runs.new_id(access.newest_run_id(state, viewer, id)), run)
+      state.add_run(viewer, id, runs.new_id(access.newest_run_id(state, viewer, id)), run, room)
     }
 
     http.text(201, id)
@@ -1386,6 +1388,27 @@ test "a result that couldn't be saved is made again, with no restart" with scena
     set_disk_fault(:ok)
     finished = when_finished(ann, id, limit: 1m)
     expect finished.json_at("runs.0.summary") == summary_json(examples.slow_sink())
+  })
+}
+
+test "while memory is short, a new run gets 507 and saves nothing, but a repeat still works"
+    with scenarios {
+  with_server(() => {
+    ann = sign_up("ann")
+    first = add_pipeline(ann, 0)
+    id = first.text_at("id")
+    before = when_finished(ann, id).body
+
+    runtime.simulate_memory_shortage(true)
+    for refused in [add_pipeline(ann, 1), try_stages(ann, id, "more", "")] {
+      expect refused.status() == 507 and refused.text_at("error") == "memory"
+    }
+
+    expect add_pipeline(ann, 0).body == first.body
+    expect ann.get("/pipelines/{id}").body == before and scenarios.stored_rows("runs").size == 1
+
+    runtime.simulate_memory_shortage(false)
+    expect add_pipeline(ann, 1).status() == 201
   })
 }
 

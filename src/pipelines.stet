@@ -4,6 +4,7 @@ import server/http { Created, Reply, Request, Response, SignedIn }
 import server/private_rows { Private }
 import server/verbs { Verbs }
 import ./access { Viewer }
+import ./memory
 import ./names
 import ./runs { RunView }
 import ./scenario { Name, Scenario }
@@ -20,6 +21,11 @@ pub fn add_routes(edit router: http.Router<Text>) {
 data NewPipeline is Json { name: Name, scenario: Scenario }
 data PipelineView is Json { id: Text, name: Text, scenario: Scenario, runs: List<RunView> }
 
+fn NewPipeline.check_names(self) {
+  names.check("name", @name)
+  for at, stage in @scenario.stages { names.check("scenario.stages[{at}].name", stage.name) }
+}
+
 fn view(state: State, viewer: Viewer, id: Str) -> PipelineView {
   pipeline = access.pipeline(state, viewer, id)
   PipelineView {
@@ -34,14 +40,13 @@ fn view(state: State, viewer: Viewer, id: Str) -> PipelineView {
 fn create(caller: SignedIn<Text>, request: Request, new: NewPipeline) -> Response {
   id = runs.new_id(access.newest_pipeline_id(database.state(), access.viewer_for(caller)))
   run_id = runs.new_id(newest: none)
+  room = memory.room()
   response = database.write(request, caller, (state, tx) => {
-    names.check("name", new.name)
-    for at, stage in new.scenario.stages { names.check("scenario.stages[{at}].name", stage.name) }
-
+    new.check_names()
     viewer = access.writer_for(tx)
     pipeline = Pipeline { name: new.name, scenario: new.scenario }
     state.pipelines.insert(viewer.pipeline_key(id), Private(tx.user_id, pipeline))
-    state.add_run(viewer, id, run_id, Run { name: "baseline", scenario: new.scenario })
+    state.add_run(viewer, id, run_id, Run { name: "baseline", scenario: new.scenario }, room)
     Created(view(state, viewer, id)).respond()
   })
 

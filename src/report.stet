@@ -1,7 +1,7 @@
 // Simulates a scenario to its end, and keeps what a comparison needs. Every figure is about how
 // things stand at the end of a step, as in the spreadsheet's rows.
 import json { Json }
-import ./delays { Delays }
+import ./delays { Delays, Focus, Meter }
 import ./scenario { Scenario }
 import ./simulation { Simulation }
 import ./source { due_through }
@@ -54,7 +54,13 @@ spec fn all_due(scenario: Scenario) -> Int {
     + due_through(scenario.arrivals, scenario.steps) / 1000
 }
 
-pub fn simulate_to_end(scenario: Scenario) -> Report {
+// If a percentile of the delays is outside its focus, this simulates the run again with a better
+// one.
+pub fn simulate_to_end(
+  scenario: Scenario,
+  source_focus: Focus = Focus {},
+  end_focus: Focus = Focus {},
+) -> Report {
   claim result.fits(scenario)
 
   // What the summary tells its reader keeps the simulator's rules.
@@ -80,7 +86,8 @@ pub fn simulate_to_end(scenario: Scenario) -> Report {
     counter: PauseCounter(simulation.is_paused(at)),
   })
 
-  var due = List<Int>(), arrived = List<Int>(), finished = List<Int>()
+  var to_arrive = Meter(scenario.arrivals, simulation.initial_items, scenario.steps, source_focus)
+  var to_finish = Meter(scenario.arrivals, simulation.initial_items, scenario.steps, end_focus)
   points = min(scenario.steps, max_chart_points)
   for steps_done in 0..scenario.steps {
     invariant every at, stage in scenario.stages {
@@ -91,9 +98,8 @@ pub fn simulate_to_end(scenario: Scenario) -> Report {
     simulation.advance()
     source.record(simulation.is_source_paused())
     peak_backlog = max(peak_backlog, simulation.source.backlog())
-    due.push(simulation.source.backlog() + simulation.source.arrived)
-    arrived.push(simulation.source.arrived)
-    finished.push(simulation.finished)
+    to_arrive.record(simulation.source.arrived)
+    to_finish.record(simulation.finished)
     point = steps_done * points / scenario.steps
     for at, station in simulation.stations {
       invariant every other, stage in scenario.stages {
@@ -105,6 +111,12 @@ pub fn simulate_to_end(scenario: Scenario) -> Report {
       tallies[at].record(point, station.queue.depth, simulation.is_paused(at))
     }
   }
+
+  due = simulation.source.due()
+
+  // allow(may-not-terminate): a better focus has every percentile, so this happens at most once.
+  (some(at_source), some(end_to_end)) = (to_arrive.part(due), to_finish.part(due))
+    else return simulate_to_end(scenario, to_arrive.better_focus(), to_finish.better_focus())
 
   var stages = List<StageSummary>()
   for at, station in simulation.stations {
@@ -142,10 +154,7 @@ pub fn simulate_to_end(scenario: Scenario) -> Report {
   Report {
     summary,
     charts: tallies.map(tally => tally.chart),
-    delays: Delays {
-      at_source: delays.measure(due, arrived),
-      end_to_end: delays.measure(due, finished),
-    },
+    delays: Delays { at_source, end_to_end },
   }
 }
 

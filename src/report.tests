@@ -165,3 +165,9 @@ test "however long a run is, it's simulated in 2 MB" (sketch: Sketch) {
   found = tasks.isolated(tasks.Limits { memory: 2 << 20 }, f: () => simulate_to_end(scenario))
   expect found.delays is not none
 }
+
+test "a report is the same however much memory there is to make it in" (sketch: Sketch) {
+  scenario = sketch.scenario(steps: each(1, 3, 4, 99, 1100), scale: each(1, largest_scale))
+  wide = Focus { is_wide: true }
+  expect simulate_to_end(scenario, wide, wide) == simulate_to_end(scenario)
+}

@@ -10,6 +10,7 @@ import server/slots
 import server/verbs { Verbs }
 import ./access
 import ./delays { Delays }
+import ./memory
 import ./names
 import ./report { Summary }
 import ./scenario { Name, Scenario }
@@ -72,6 +73,7 @@ fn NewRun.changes(self) -> (Text, List<Change>) {
 fn create(caller: SignedIn<Text>, request: Request, id: Str, new: NewRun) -> Response {
   (list_name, changes) = new.changes()
   run_id = new_id(access.newest_run_id(database.state(), access.viewer_for(caller), id))
+  room = memory.room()
   response = database.write(request, caller, (state, tx) => {
     names.check("name", new.name)
     viewer = access.writer_for(tx)
@@ -81,7 +83,7 @@ fn create(caller: SignedIn<Text>, request: Request, id: Str, new: NewRun) -> Res
     }
 
     run = Run { name: new.name, scenario }
-    state.add_run(viewer, id, run_id, run)
+    state.add_run(viewer, id, run_id, run, room)
     Created(view(run_id, run)).respond()
   })
 

@@ -27,6 +27,22 @@ test "a burst repeats from its start, and bursts that overlap add up" {
   expect due_by_step(Arrivals { rate: 0, bursts }, 10) == [0, 0, 0, 5, 0, 100, 105, 0, 0, 5]
 }
 
+test "bursts carry on from one planned stretch to the next" {
+  (start, length, period) = (each(1, 512, 513, 700), each(1, 3, 600), each(0, 1, 2, 512))
+  burst = Burst {
+    start,
+    length,
+    extra_rate: 1,
+    period: if period == 0 { none } else { length + period - 1 },
+  }
+
+  for at, due in due_by_step(Arrivals { rate: 0, bursts: [burst] }, 3 * planned_steps + 1) {
+    elapsed = at + 1 - start
+    is_active = elapsed >= 0 and elapsed % (burst.period else Int.max_value()) < length
+    expect due == if is_active { 1 } else { 0 }
+  }
+}
+
 test "items that aren't accepted wait" {
   var source = Source(Arrivals { rate: 4 })
   source.produce(1)

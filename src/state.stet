@@ -3,6 +3,7 @@ import server/private_rows { Private }
 import server/saved_state { Tx }
 import server/store
 import ./access { Viewer }
+import ./memory { Room }
 import ./names
 import ./report { Report }
 import ./scenario { Name, Scenario }
@@ -43,9 +44,18 @@ pub State is store.Tables
 
 pub const database = saved_state.Database<State>.new()
 
-pub fn State.add_run(edit self, viewer: Viewer, pipeline_id: Str, run_id: Str, take run: Run) {
+// Fails unless there's room for its report, as well as those of all the other waiting runs.
+pub fn State.add_run(
+  edit self,
+  viewer: Viewer,
+  pipeline_id: Str,
+  run_id: Str,
+  take run: Run,
+  room: Room,
+) {
   @runs.insert(viewer.run_key(pipeline_id, run_id), Private(viewer.id(), run))
   @raise_revision(viewer, pipeline_id)
+  room.check(waiting: @runs.count_by(it => it.waiting, 1))
 }
 
 // A run that already has a report keeps it, and takes just the delays. This does nothing if it has

@@ -8,11 +8,13 @@ import cores
 import error
 import logging
 import tasks
+import server/config
 import server/http
 import server/rules
 import server/saved_state { Operator }
 import server/work_queue
 import ./access
+import ./delays { wide_focus_bytes, Focus }
 import ./report
 import ./state { database, Run, RunKey, State }
 import ./turns { Turns }
@@ -68,7 +70,11 @@ fn sweep(find: fn(State) -> List<RunKey>) {
 fn finish(operator: Operator, key: RunKey) {
   (owner, pipeline_id, run_id) = key
   run = access.incomplete_run(database.state(), access.worker_for(operator, owner), key) else return
-  found = cores.compute(() => report.simulate_to_end(run.scenario))
+
+  // A wide focus is up to twice as fast, but every worker may need two. A narrow one works however
+  // full memory is.
+  focus = Focus { is_wide: config.has_memory_for_growth(worker_count * 2 * wide_focus_bytes) }
+  found = cores.compute(() => report.simulate_to_end(run.scenario, focus, focus))
     else fail error.unavailable("the simulation was canceled")
 
   database.change(rules.no_caller(), (state, tx) => {
