@@ -1,14 +1,13 @@
 // The routes for a member's pipelines.
 import json { Json }
 import server/http { Created, Reply, Request, Response, SignedIn }
-import server/private_rows { Private }
 import server/verbs { Verbs }
 import ./access { Viewer }
 import ./memory
 import ./names
 import ./runs { RunView }
 import ./scenario { Name, Scenario }
-import ./state { database, Pipeline, Run, State }
+import ./state { database, Pipeline, State }
 import ./workers
 
 pub fn add_routes(edit router: http.Router<Text>) {
@@ -36,7 +35,6 @@ fn view(state: State, viewer: Viewer, id: Str) -> PipelineView {
   }
 }
 
-// Saves the pipeline, along with a first run that has the watermarks as they were described.
 fn create(caller: SignedIn<Text>, request: Request, new: NewPipeline) -> Response {
   id = runs.new_id(access.newest_pipeline_id(database.state(), access.viewer_for(caller)))
   run_id = runs.new_id(newest: none)
@@ -45,8 +43,7 @@ fn create(caller: SignedIn<Text>, request: Request, new: NewPipeline) -> Respons
     new.check_names()
     viewer = access.writer_for(tx)
     pipeline = Pipeline { name: new.name, scenario: new.scenario }
-    state.pipelines.insert(viewer.pipeline_key(id), Private(tx.user_id, pipeline))
-    state.add_run(viewer, id, run_id, Run { name: "baseline", scenario: new.scenario }, room)
+    state.add_pipeline(viewer, id, run_id, pipeline, room)
     Created(view(state, viewer, id)).respond()
   })
 

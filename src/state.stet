@@ -44,7 +44,23 @@ pub State is store.Tables
 
 pub const database = saved_state.Database<State>.new()
 
-// Fails unless there's room for its report, as well as those of all the other waiting runs.
+// Adds a pipeline, along with a first run that has its stages as they were described.
+pub fn State.add_pipeline(
+  edit self,
+  viewer: Viewer,
+  id: Str,
+  run_id: Str,
+  pipeline: Pipeline,
+  room: Room,
+) {
+  @pipelines.insert(viewer.pipeline_key(id), Private(viewer.id(), pipeline))
+  @insert_run(
+    viewer.run_key(id, run_id),
+    Run { name: "baseline", scenario: pipeline.scenario },
+    room,
+  )
+}
+
 pub fn State.add_run(
   edit self,
   viewer: Viewer,
@@ -53,8 +69,13 @@ pub fn State.add_run(
   take run: Run,
   room: Room,
 ) {
-  @runs.insert(viewer.run_key(pipeline_id, run_id), Private(viewer.id(), run))
+  @insert_run(viewer.run_key(pipeline_id, run_id), run, room)
   @raise_revision(viewer, pipeline_id)
+}
+
+// Fails unless there's room for its report, as well as those of all the other waiting runs.
+fn State.insert_run(edit self, key: RunKey, take run: Run, room: Room) {
+  @runs.insert(key, Private(key.0, run))
   room.check(waiting: @runs.count_by(it => it.waiting, 1))
 }
 
