@@ -196,10 +196,7 @@ pub fn never_stands_still(start: Simulation, stage: Size) -> ProofOnly<Bool> {
   prove not start.is_paused(stage)
 
   // If the queue after it went from empty to full, then it handed something on.
-  prove if next_is_full { handed_on > 0 } by {
-    spec next = stage + 1
-    prove start.entered(next) == start.stations[next].held() + start.left(next)
-  }
+  prove if next_is_full { handed_on > 0 }
 
   proof_only(
     handed_on > 0
