@@ -10,8 +10,7 @@
 // - A sheet shows the run that was summarized: sheet.tests, and for old runs pinned.tests.
 // - Each run gets its result, and an old one its delays: the sweeps in workers.stet. Neither ever
 //   changes: `State.rules`.
-// - A run is only accepted if there's memory for its result: memory.stet, through
-//   `State.insert_run`.
+// - A run is only accepted if there's memory for its result: `State.insert_run` and memory.stet.
 //   Simulating it needs next to none: report.tests. test/full_memory.sh tries both.
 // - A run warns of just the stages that it should: warnings.stet, for the replies and the page.
 // - Delays count each item once, and are those that the sheet shows: the claims in delays.stet and
