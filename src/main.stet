@@ -1,25 +1,22 @@
 // A service that simulates backpressure in a pipeline of bounded queues. NOTES.md lists the rules
-// that must always hold. This is what enforces them:
-// - Bad watermarks and initial depths are refused: the `where` clauses on scenario.Stage.
-// - Capacities, watermarks and the count of items: the claims in queue.stet and simulation.stet.
-// - Service rates and arrivals: the claims in station.stet, source.stet and simulation.stet.
-// - A run has its pipeline's stages and the settings that were asked for: the claims in
-//   stage_changes.stet, and `State.rules`.
-// - A run starts with its pipeline's items: the claims on `Simulation.new`, and `State.rules`. One
-//   whose queues start empty is as it always was: pinned.tests and test/empty_queues.sh.
-// - A sheet shows the run that was summarized: sheet.tests, and for old runs pinned.tests.
-// - Each run gets its result, and an old one its delays: the sweeps in workers.stet. Neither ever
-//   changes: `State.rules`.
-// - A run is only accepted if there's memory for its result: `State.insert_run` and memory.stet.
-//   Simulating it needs next to none: report.tests. test/full_memory.sh tries both.
-// - A run warns of just the stages that it should: warnings.stet, for the replies and the page.
-// - Delays count each item once, and are those that the sheet shows: the claims in delays.stet and
-//   report.stet, and sheet.tests.
-// - The page gives each run its own settings, and agrees with its sheet: comparison.tests.
-// - A new name can be read: names.stet, and `State.rules`. Old ones still work: test/old_names.sh.
-// - A member's idempotency keys are limited: `store_options`.
-// - Members are kept apart: access.stet for reads, and `State.rules` for changes.
-// - Members take turns at the workers: server/work_queue, and in the sweep turns.stet.
+// that must always hold. This is what enforces each:
+//  1. Capacity: the claims in queue.stet and simulation.stet.
+//  2. Pauses: the same.
+//  3. Valid stages: the `where` clauses on scenario.Stage, and the claims in stage_changes.stet.
+//  4. No lost items: the claims in source.stet and simulation.stet.
+//  5. Rates: the claims in station.stet and simulation.stet.
+//  6. A run's settings: the claims in stage_changes.stet and on `Simulation.new`, and
+//     `State.rules`.
+//  7. Results: the sweeps in workers.stet, `State.insert_run` with memory.stet, and `State.rules`.
+//     Simulating needs next to no memory: report.tests. test/full_memory.sh fills a real server.
+//  8. Stored runs: `State.rules`, pinned.tests, and the scripts in test/ that open old data. A sweep
+//     in workers.stet adds the delays.
+//  9. Agreement: the claims in delays.stet and report.stet, sheet.tests and comparison.tests.
+// 10. Warnings: warnings.stet, for both the replies and the page.
+// 11. Turns: server/work_queue, and in the sweeps turns.stet.
+// 12. Privacy: access.stet for reads, and `State.rules` for changes.
+// 13. Names: names.stet, and `State.rules`.
+// 14. Idempotency keys: `store_options`.
 
 import cores
 import settings
