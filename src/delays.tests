@@ -18,11 +18,17 @@ fn measure(due: [Int], reached: [Int]) -> Part {
   panic("the second try has every percentile")
 }
 
-// A part as the ticket writes one, with a dash for a figure that's left out.
-pub fn figures(part: Part) -> Text {
+// A part's figures in one line: items, mean, p50, p95, p99, max, pending and oldest_pending. One
+// that's left out is a dash.
+fn figures(part: Part) -> Text {
   mean = part.mean.map(found => found.text()) else "-"
   rest = [part.p50, part.p95, part.p99, part.max, some(part.pending), part.oldest_pending]
   "{part.items} {mean} {rest.map(figure => figure.map(found => "{found}") else "-").join(" ")}"
+}
+
+// The figures at the source, and from end to end.
+pub fn both_figures(delays: Delays) -> (Text, Text) {
+  (figures(delays.at_source), figures(delays.end_to_end))
 }
 
 // The first step that ends with a total of `item` or more.

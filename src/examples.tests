@@ -1,14 +1,23 @@
 // Scenarios that several test files use.
 import ./scenario { max_bursts, max_stages, Arrivals, Burst, Rate, Scenario, Stage, Steps }
 
+pub fn stage_of(name: Str, service_rate: Rate, capacity: Int, high: Int, low: Int) -> Stage {
+  Stage { name, service_rate, capacity, high_watermark: high, low_watermark: low }
+}
+
+// A hundred steps with no bursts.
+pub fn steady(rate: Rate, stages: [Stage]) -> Scenario {
+  Scenario { steps: 100, arrivals: Arrivals { rate }, stages: copy stages }
+}
+
 // A fast stage that feeds a slow one, and a burst that fills both of their queues.
 pub fn slow_sink() -> Scenario {
   Scenario {
     steps: 40,
     arrivals: Arrivals { rate: 0, bursts: [Burst { start: 1, length: 4, extra_rate: 4 }] },
     stages: [
-      Stage { name: "parse", service_rate: 3, capacity: 6, high_watermark: 5, low_watermark: 3 },
-      Stage { name: "store", service_rate: 1, capacity: 4, high_watermark: 4, low_watermark: 2 },
+      stage_of("parse", 3, capacity: 6, high: 5, low: 3),
+      stage_of("store", 1, capacity: 4, high: 4, low: 2),
     ],
   }
 }
@@ -18,9 +27,7 @@ pub fn one_burst() -> Scenario {
   Scenario {
     steps: 10,
     arrivals: Arrivals { rate: 0, bursts: [Burst { start: 1, length: 1, extra_rate: 6 }] },
-    stages: [
-      Stage { name: "parse", service_rate: 1, capacity: 4, high_watermark: 4, low_watermark: 3 },
-    ],
+    stages: [stage_of("parse", 1, capacity: 4, high: 4, low: 3)],
   }
 }
 
@@ -31,20 +38,8 @@ pub fn ingest() -> Scenario {
     steps: 600,
     arrivals: Arrivals { rate: 4, bursts: [burst] },
     stages: [
-      Stage {
-        name: "parse",
-        service_rate: 15,
-        capacity: 200,
-        high_watermark: 160,
-        low_watermark: 80,
-      },
-      Stage {
-        name: "store",
-        service_rate: 6.5,
-        capacity: 100,
-        high_watermark: 80,
-        low_watermark: 30,
-      },
+      stage_of("parse", 15, capacity: 200, high: 160, low: 80),
+      stage_of("store", 6.5, capacity: 100, high: 80, low: 30),
     ],
   }
 }

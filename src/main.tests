@@ -11,9 +11,9 @@ import server/scenarios {
 }
 import server/two_worlds
 import server/verbs { Verbs }
-import ./delays { figures, Delays }
-import ./examples { starting_with, Sketch }
-import ./report { Report }
+import ./delays { both_figures, Delays }
+import ./examples { stage_of, starting_with, steady, Sketch }
+import ./report { simulated_delays, Report }
 import ./scenario { max_capacity, Arrivals, Rate, Scenario, Stage }
 import ./sheet { columns_of, read_columns, sheet_text, Columns }
 import ./state { Pipeline, Run }
@@ -362,15 +362,6 @@ test "the comparison page charts each queue in each run" with scenarios {
   })
 }
 
-fn stage_of(name: Str, service_rate: Rate, capacity: Int, high: Int, low: Int) -> Stage {
-  Stage { name, service_rate, capacity, high_watermark: high, low_watermark: low }
-}
-
-// A hundred steps with no bursts.
-fn steady(rate: Rate, stages: [Stage]) -> Scenario {
-  Scenario { steps: 100, arrivals: Arrivals { rate }, stages: copy stages }
-}
-
 // Adds a pipeline, waits for its baseline, and returns its id.
 fn add_finished(client: TestClient, scenario: Scenario) -> Text {
   described = json.object().put("name", "ingest").put("scenario", scenario).finish()
@@ -658,10 +649,9 @@ fn sheet_of(client: TestClient, pipeline: Reply, run_at: Int) -> Columns {
   read_columns(client.get("{path}/sheet.csv").body)
 }
 
-// A run's figures at the source, and from end to end.
-fn delays_in(pipeline: Reply, run_at: Int) -> (Text, Text) {
-  found = json.decode<Delays>(pipeline.json_at("runs.{run_at}.delays"))
-  (figures(found.at_source), figures(found.end_to_end))
+// The delays of a run that's in a pipeline's reply.
+fn shown_delays(pipeline: Reply, run_at: Int) -> Delays {
+  json.decode<Delays>(pipeline.json_at("runs.{run_at}.delays"))
 }
 
 test "a queue starts with its items, which fall due and arrive in step 1" with scenarios {
@@ -677,11 +667,11 @@ test "a queue starts with its items, which fall due and arrive in step 1" with s
     expect baseline.numbers("finished") == [0, 2, 4, 5, 5, 5]
     expect baseline.numbers("arrived") == List.filled(6, 5)
     expect shown.int_at("runs.0.summary.stages.0.peak_depth") == 3
-    expect delays_in(shown, 0) == ("5 0.00 0 0 0 0 0 -", "5 1.80 2 3 3 3 0 -")
+    expect both_figures(shown_delays(shown, 0)) == ("5 0.00 0 0 0 0 0 -", "5 1.80 2 3 3 3 0 -")
 
     expect sheet_of(ann, shown, 1).numbers("parse: queue") == List.filled(6, 5)
     expect shown.int_at("runs.1.summary.source.pauses.count") == 0
-    expect delays_in(shown, 1).1 == "0 - - - - - 5 5"
+    expect both_figures(shown_delays(shown, 1)).1 == "0 - - - - - 5 5"
   })
 }
 
@@ -701,7 +691,7 @@ test "each queue's items come on top of the arrivals" with scenarios {
       expect shown.int_at("runs.0.summary.{part}.pauses.count") == 0
     }
 
-    expect delays_in(shown, 0).1 == "7 4.00 4 7 7 7 9 7"
+    expect both_figures(shown_delays(shown, 0)).1 == "7 4.00 4 7 7 7 9 7"
   })
 }
 
@@ -719,11 +709,12 @@ test "every run starts with its pipeline's items, and the replies show them" wit
     expect shown.int_at("runs.0.summary.arrived") == 3560
     expect shown.int_at("runs.0.summary.finished") == 3544
     expect shown.int_at("runs.0.summary.source.peak_backlog") == 216
-    expect delays_in(shown, 0) == ("3560 3.21 0 20 33 34 0 -", "3544 24.36 24 53 60 63 16 3")
+    expect both_figures(shown_delays(shown, 0))
+      == ("3560 3.21 0 20 33 34 0 -", "3544 24.36 24 53 60 63 16 3")
 
     faster = sheet_of(ann, shown, 1)
     expect faster.numbers("parse: queue")[0] == 139 and faster.numbers("store: queue")[0] == 40
-    expect delays_in(shown, 1).1 == "3544 9.15 5 22 24 24 16 3"
+    expect both_figures(shown_delays(shown, 1)).1 == "3544 9.15 5 22 24 24 16 3"
 
     // Store's 50 items are above this run's own high watermark, so parse starts paused.
     narrow = sheet_of(ann, shown, 2)
@@ -1277,10 +1268,6 @@ fn count_with_delays(client: TestClient, id: Str) -> Int {
   client.get("/pipelines/{id}").body.count(`"delays"`)
 }
 
-fn delays_json(scenario: Scenario) -> Text {
-  json.encode(report.simulate_to_end(scenario).delays else panic("a new report has its delays"))
-}
-
 test "a stored run stays finished as it gets its delays, and an open page hears of them"
     with scenarios {
   with_old_build(() => {
@@ -1298,7 +1285,7 @@ test "a stored run stays finished as it gets its delays, and an open page hears 
 
     page = ann.get("/pipelines/{id}/comparison").body
     expect not page.contains("worked out") and delay_cells(page, "baseline") == "10 15 43 46 16 3"
-    added = ",\"delays\":{delays_json(examples.ingest())}"
+    added = ",\"delays\":{json.encode(simulated_delays(examples.ingest()))}"
     after = ann.get("/pipelines/{id}")
     expect after.body.count(added) == 3
     expect after.json_at("runs.2").replace(added, "") == before.json_at("runs.2")
@@ -1358,7 +1345,7 @@ test "whatever fails, each stored run gets its delays, and one that's deleted st
     expect becomes_true(2m, () => count_with_delays(ann, kept) == 2)
     for at in 0..2 {
       expect ann.get("/pipelines/{kept}").json_at("runs.{at}.delays")
-        == delays_json(examples.slow_sink())
+        == json.encode(simulated_delays(examples.slow_sink()))
       expect ann.get("/pipelines/{kept}").json_at("runs.{at}.summary")
         == summary_json(examples.slow_sink())
     }

@@ -1,6 +1,6 @@
-fn small_queue() -> Queue {
-  Queue(Stage { name: "store", service_rate: 1, capacity: 8, high_watermark: 6, low_watermark: 3 })
-}
+import ./examples { stage_of }
+
+fn small_queue() -> Queue { Queue(stage_of("store", 1, capacity: 8, high: 6, low: 3)) }
 
 test "the feeder pauses at the high watermark, and not one item sooner" {
   var queue = small_queue()

@@ -1,6 +1,6 @@
 import tasks
-import ./delays { figures }
-import ./examples { largest_scale, Sketch }
+import ./delays { both_figures }
+import ./examples { largest_scale, stage_of, Sketch }
 import ./scenario { max_bursts, max_capacity, max_steps, Arrivals, Burst, Stage }
 
 // simulation.tests shows these ten steps one by one.
@@ -64,13 +64,7 @@ test "a report accounts for every item, and its charts show each peak" (sketch: 
 
 // Every total is as large as it gets: the most items fall due, and the largest queue stays full.
 test "the longest run of the largest arrivals doesn't overflow" {
-  stage = Stage {
-    name: "down",
-    service_rate: 0,
-    capacity: max_capacity,
-    high_watermark: max_capacity,
-    low_watermark: 1,
-  }
+  stage = stage_of("down", 0, capacity: max_capacity, high: max_capacity, low: 1)
 
   bursts = List.filled(max_bursts, Burst { start: 1, length: max_steps, extra_rate: 1_000_000 })
   arrivals = Arrivals { rate: 1_000_000, bursts }
@@ -81,24 +75,24 @@ test "the longest run of the largest arrivals doesn't overflow" {
   expect found.delays?.end_to_end.pending == some(101_000_000_000_000)
 }
 
-// The figures at the source, and from end to end.
-fn delays_of(scenario: Scenario) -> (Text, Text) {
-  found = simulate_to_end(scenario).delays else panic("a new report has its delays")
-  (figures(found.at_source), figures(found.end_to_end))
+pub fn simulated_delays(scenario: Scenario) -> Delays {
+  simulate_to_end(scenario).delays else panic("a new report has its delays")
 }
 
 // Four items arrive in step 1 and two in step 4, and they finish in steps 3 to 8.
 test "delays count from the step in which an item fell due" {
-  expect delays_of(examples.one_burst()) == ("6 1.00 0 3 3 3 0 -", "6 4.50 4 7 7 7 0 -")
-  expect delays_of(Scenario { ..examples.one_burst(), steps: 6 }).1 == "4 3.50 3 5 5 5 2 5"
+  expect both_figures(simulated_delays(examples.one_burst()))
+    == ("6 1.00 0 3 3 3 0 -", "6 4.50 4 7 7 7 0 -")
+  expect both_figures(simulated_delays(Scenario { ..examples.one_burst(), steps: 6 })).1
+    == "4 3.50 3 5 5 5 2 5"
 }
 
 test "a stage that's down leaves items pending, and a run with no items has no figures" {
   var down = examples.one_burst(), idle = examples.one_burst()
   down.stages[0] = Stage { ..down.stages[0], service_rate: 0 }
   idle.arrivals.bursts = []
-  expect delays_of(down) == ("4 0.00 0 0 0 0 2 9", "0 - - - - - 6 9")
-  expect delays_of(idle) == ("0 - - - - - 0 -", "0 - - - - - 0 -")
+  expect both_figures(simulated_delays(down)) == ("4 0.00 0 0 0 0 2 9", "0 - - - - - 6 9")
+  expect both_figures(simulated_delays(idle)) == ("0 - - - - - 0 -", "0 - - - - - 0 -")
 }
 
 test "a faster stage halves the delay, where a larger queue only moves the wait" {
@@ -106,34 +100,29 @@ test "a faster stage halves the delay, where a larger queue only moves the wait"
   faster.stages[1] = Stage { ..faster.stages[1], service_rate: 10 }
   larger.stages[0] = Stage { ..larger.stages[0], capacity: 400, high_watermark: 320 }
   end_to_end = "3344 19.53 18 43 45 46 16 3"
-  expect delays_of(examples.ingest()) == ("3360 1.34 0 10 13 15 0 -", end_to_end)
-  expect delays_of(faster).1 == "3344 8.79 4 22 24 24 16 3"
-  expect delays_of(larger) == ("3360 0.00 0 0 0 0 0 -", end_to_end)
+  expect both_figures(simulated_delays(examples.ingest()))
+    == ("3360 1.34 0 10 13 15 0 -", end_to_end)
+  expect both_figures(simulated_delays(faster)).1 == "3344 8.79 4 22 24 24 16 3"
+  expect both_figures(simulated_delays(larger)) == ("3360 0.00 0 0 0 0 0 -", end_to_end)
 }
 
 fn longest(extra_bursts: Size) -> Scenario {
   burst = Burst { start: 1, length: max_steps, extra_rate: 1_000_000 }
-  parse = Stage {
-    name: "parse",
-    service_rate: 1_000_000,
-    capacity: max_capacity,
-    high_watermark: max_capacity,
-    low_watermark: 100_000_000,
-  }
+  parse = stage_of("parse", 1_000_000, capacity: max_capacity, high: max_capacity, low: 100_000_000)
 
   arrivals = Arrivals { rate: 1_000_000, bursts: List.filled(extra_bursts, burst) }
   Scenario { steps: max_steps, arrivals, stages: [parse] }
 }
 
 test "a trillion items have exact delays" {
-  expect delays_of(longest(extra_bursts: 1)).1
+  expect both_figures(simulated_delays(longest(extra_bursts: 1))).1
     == "999998000000 250001.50 250001 475001 495001 500001 1000002000000 500000"
 }
 
 // The most items finish, each as late as it can. Those that finish in step s fell due in step
 // (s - 3) / 101 + 1, and these figures were worked out from that.
 test "the largest total of delays doesn't overflow" {
-  expect delays_of(longest(extra_bursts: max_bursts)).1
+  expect both_figures(simulated_delays(longest(extra_bursts: max_bursts))).1
     == "999998000000 495050.51 495050 940595 980199 990099 100000002000000 990099"
 }
 
@@ -154,7 +143,8 @@ test "twenty queues that start with 900 million items each have exact totals and
   scenario = Scenario { steps: 20_000, arrivals: Arrivals { rate: 0 }, stages }
   summary = simulate_to_end(scenario).summary
   expect summary.arrived == 18_000_000_000 and summary.finished == 18_000_000_000
-  expect delays_of(scenario).1 == "18000000000 9000.50 9000 17100 17820 18000 0 -"
+  expect both_figures(simulated_delays(scenario)).1
+    == "18000000000 9000.50 9000 17100 17820 18000 0 -"
 }
 
 // The runtime stops a task that takes much more than this when the server's memory is full.

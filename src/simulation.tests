@@ -1,4 +1,4 @@
-import ./examples
+import ./examples { stage_of }
 import ./scenario { Arrivals, Burst, Rate, Stage }
 
 fn after(scenario: Scenario, steps: Int) -> Simulation {
@@ -38,7 +38,7 @@ test "a slow stage pushes back on the stage before it, and that one on the sourc
 }
 
 fn one_stage(service_rate: Rate, arrivals: Arrivals) -> Scenario {
-  stage = Stage { name: "a", service_rate, capacity: 100, high_watermark: 90, low_watermark: 50 }
+  stage = stage_of("a", service_rate, capacity: 100, high: 90, low: 50)
   Scenario { steps: 1, arrivals, stages: [stage] }
 }
 
@@ -55,13 +55,7 @@ test "an idle stage saves up no work" {
 }
 
 test "the largest rates and queues don't overflow" {
-  stage = Stage {
-    name: "a",
-    service_rate: 1_000_000,
-    capacity: 1_000_000_000,
-    high_watermark: 1_000_000_000,
-    low_watermark: 1,
-  }
+  stage = stage_of("a", 1_000_000, capacity: 1_000_000_000, high: 1_000_000_000, low: 1)
 
   bursts = List.filled(100, Burst { start: 1, length: 1_000_000, extra_rate: 1_000_000 })
   scenario = Scenario { steps: 1, arrivals: Arrivals { rate: 1_000_000, bursts }, stages: [stage] }
