@@ -15,23 +15,20 @@ import ./delays { both_figures, Delays }
 import ./examples { stage_of, starting_with, steady, Sketch }
 import ./report { simulated_delays, Report }
 import ./scenario { max_capacity, Arrivals, Rate, Scenario, Stage }
+import ./scenes/helpers {
+  add_finished, add_pipeline, caption_of, delay_cells, expected_sheet, expected_summary, part_of,
+  pipeline_json, post_with_key, run_path, run_with_stages, run_with_watermarks, sheet_of, sign_up,
+  waiting_counts, watermarks, when_finished,
+}
 import ./sheet { columns_of, read_columns, sheet_text, Columns }
 import ./state { Pipeline, Run }
 import ./unlucky_disk { UnluckyDisk, UnluckyWrites, WriteCounter }
 
 fn with_server(scene: fn()) { scenarios.run(main, scene) }
 
-fn sign_up(name: Str) -> TestClient {
-  as_user(name).with_login(anonymous().post("/join", "name={name}&password={name}+password", :form))
-}
-
 fn log_in(name: Str) -> TestClient {
   as_user(name)
     .with_login(anonymous().post("/login", "name={name}&password={name}+password", :form))
-}
-
-fn pipeline_json(name: Str) -> Text {
-  json.object().put("name", name).put("scenario", examples.slow_sink()).finish()
 }
 
 test "a pipeline is saved once for each idempotency key, even across a crash" with scenarios {
@@ -51,7 +48,7 @@ test "a pipeline is saved once for each idempotency key, even across a crash" wi
 test "pipelines are listed, shown and deleted" with scenarios {
   with_server(() => {
     ann = sign_up("ann")
-    id = ann.post("/pipelines", pipeline_json("ingest")).text_at("id")
+    id = add_pipeline(ann)
     _ = ann.post("/pipelines", pipeline_json("export"))
     expect ann.get("/pipelines").text_at("pipelines.1.name") == "export"
     expect ann.get("/pipelines/{id}").json_at("scenario") == json.encode(examples.slow_sink())
@@ -63,16 +60,6 @@ test "pipelines are listed, shown and deleted" with scenarios {
   })
 }
 
-// Waits until none of a pipeline's runs is waiting, and returns the pipeline.
-fn when_finished(client: TestClient, id: Str, limit: Duration = 5s) -> Reply {
-  expect becomes_true(limit, () => not client.get("/pipelines/{id}").contains(`"waiting"`))
-  client.get("/pipelines/{id}")
-}
-
-fn summary_json(scenario: Scenario) -> Text {
-  json.encode(report.simulate_to_end(scenario).summary)
-}
-
 test "a new pipeline is simulated in the background, and the result is stored" with scenarios {
   with_server(() => {
     ann = sign_up("ann")
@@ -82,7 +69,7 @@ test "a new pipeline is simulated in the background, and the result is stored" w
     id = created.text_at("id")
     finished = when_finished(ann, id)
     expect finished.text_at("runs.0.status") == "finished"
-    expect finished.json_at("runs.0.summary") == summary_json(examples.slow_sink())
+    expect finished.json_at("runs.0.summary") == expected_summary(examples.slow_sink())
 
     kill()
     start([])
@@ -90,24 +77,12 @@ test "a new pipeline is simulated in the background, and the result is stored" w
   })
 }
 
-fn change_json(stage: Str, high: Int, low: Int) -> Text {
-  json.object().put("stage", stage).put("high_watermark", high).put("low_watermark", low).finish()
-}
-
-fn changes_json(name: Str, changes: [Text]) -> Text {
-  "\{\"name\":{json.quote(name)},\"watermarks\":[{changes.join(",")}]}"
-}
-
-fn run_json(name: Str, stage: Str, high: Int, low: Int) -> Text {
-  changes_json(name, [change_json(stage, high, low)])
-}
-
 test "other watermarks make another run, and leave the first alone" with scenarios {
   with_server(() => {
     ann = sign_up("ann")
-    id = ann.post("/pipelines", pipeline_json("ingest")).text_at("id")
+    id = add_pipeline(ann)
     baseline = when_finished(ann, id).json_at("runs.0")
-    created = ann.post("/pipelines/{id}/runs", run_json("tight", "store", high: 2, low: 1))
+    created = run_with_watermarks(ann, id, "tight", watermarks("store", high: 2, low: 1))
     expect created.status() == 201
     expect when_finished(ann, id).json_at("runs.0") == baseline
 
@@ -115,8 +90,8 @@ test "other watermarks make another run, and leave the first alone" with scenari
     tight.stages[1] = Stage { ..tight.stages[1], high_watermark: 2, low_watermark: 1 }
     path = "/pipelines/{id}/runs/{created.text_at("id")}"
     expect ann.get(path).json_at("scenario") == json.encode(tight)
-    expect ann.get(path).json_at("summary") == summary_json(tight)
-    expect summary_json(tight) != summary_json(examples.slow_sink())
+    expect ann.get(path).json_at("summary") == expected_summary(tight)
+    expect expected_summary(tight) != expected_summary(examples.slow_sink())
 
     expect ann.delete(path).status() == 204 and ann.get(path).status() == 404
     expect ann.get("/pipelines/{id}").json_at("runs") == "[{baseline}]"
@@ -132,7 +107,7 @@ test "pipelines and runs are listed in the order that they were added, whatever 
     for i in 1..=8 {
       scenarios.move_clock(0s - set_back)
       _ = ann.post("/pipelines", pipeline_json("p{i}"))
-      _ = ann.post("/pipelines/{id}/runs", changes_json("r{i}", []))
+      _ = run_with_watermarks(ann, id, "r{i}")
     }
 
     (pipelines, runs) = (ann.get("/pipelines"), ann.get("/pipelines/{id}"))
@@ -144,8 +119,6 @@ test "pipelines and runs are listed in the order that they were added, whatever 
   })
 }
 
-fn downloaded(scenario: Scenario) -> Text { "\u{feff}{sheet_text(scenario).replace("\n", "\r\n")}" }
-
 type Few = Int where 0 <= it <= 3
 data Marks { low: Few, gap: Few }
 
@@ -156,14 +129,14 @@ type Asks = List<Ask> where it.size <= 6
 test "each run gets the watermarks that it asked for, or is refused" (asks: Asks) with scenarios {
   with_server(() => {
     ann = sign_up("ann")
-    id = ann.post("/pipelines", pipeline_json("ingest")).text_at("id")
+    id = add_pipeline(ann)
     var accepted: List<Scenario> = [examples.slow_sink()]
     for ask in asks {
       var wanted = examples.slow_sink(), changes = List<Text>(), is_valid = true
       for at, asked in [ask.parse, ask.store] {
         marks = asked else continue
         (low, high) = (marks.low + 1, marks.low + 1 + marks.gap)
-        changes.push(change_json(wanted.stages[at].name, high, low))
+        changes.push(watermarks(wanted.stages[at].name, high, low))
         if low < high <= wanted.stages[at].capacity {
           wanted.stages[at] = Stage {
             ..wanted.stages[at],
@@ -176,7 +149,7 @@ test "each run gets the watermarks that it asked for, or is refused" (asks: Asks
       }
 
       if ask.is_reversed { changes.reverse() }
-      reply = ann.post("/pipelines/{id}/runs", changes_json("another", changes))
+      reply = run_with_watermarks(ann, id, "another", changes.join(","))
       expect reply.status() == if is_valid { 201 } else { 400 }
       if is_valid { accepted.push(wanted) }
     }
@@ -186,9 +159,8 @@ test "each run gets the watermarks that it asked for, or is refused" (asks: Asks
     expect shown.int_at("runs.size") == accepted.size
     for at, scenario in accepted {
       expect shown.json_at("runs.{at}.scenario") == json.encode(scenario)
-      expect shown.json_at("runs.{at}.summary") == summary_json(scenario)
-      sheet = ann.get("/pipelines/{id}/runs/{shown.text_at("runs.{at}.id")}/sheet.csv")
-      expect sheet.body == downloaded(scenario)
+      expect shown.json_at("runs.{at}.summary") == expected_summary(scenario)
+      expect sheet_of(ann, shown, at).body == expected_sheet(scenario)
     }
   })
 }
@@ -206,7 +178,7 @@ fn add_kept(client: TestClient, run_count: Int) -> Kept {
 }
 
 fn Kept.add_run(edit self, client: TestClient) {
-  @run_ids.push(client.post("/pipelines/{@id}/runs", changes_json("more", [])).text_at("id"))
+  @run_ids.push(run_with_watermarks(client, @id, "more").text_at("id"))
 }
 
 fn ids_in(reply: Reply, list: Str) -> List<Text> {
@@ -250,7 +222,7 @@ test "a member keeps all that they've added and haven't deleted, and nothing els
 test "bad watermarks for another run are refused, with the reason" with scenarios {
   with_server(() => {
     ann = sign_up("ann")
-    id = ann.post("/pipelines", pipeline_json("ingest")).text_at("id")
+    id = add_pipeline(ann)
     for (stage, high, low, reason) in [
       ("store", 3, 3, "must be below the high watermark"),
       ("store", 2, 3, "must be below the high watermark"),
@@ -258,7 +230,7 @@ test "bad watermarks for another run are refused, with the reason" with scenario
       ("store", 5, 1, "can't be above the capacity"),
       ("missing", 3, 1, "no stage with that name"),
     ] {
-      reply = ann.post("/pipelines/{id}/runs", run_json("bad", stage, high, low))
+      reply = run_with_watermarks(ann, id, "bad", watermarks(stage, high, low))
       expect reply.status() == 400 and reply.contains(reason)
       expect reply.text_at("field") == "watermarks[0]"
     }
@@ -270,11 +242,11 @@ test "bad watermarks for another run are refused, with the reason" with scenario
 test "a run that's added as its pipeline is deleted isn't left behind" with scenarios {
   with_server(() => {
     ann = sign_up("ann")
-    id = ann.post("/pipelines", pipeline_json("ingest")).text_at("id")
+    id = add_pipeline(ann)
     (added, deleted) = simulate(
       only: [],
       () => tasks.all(
-        () => ann.post("/pipelines/{id}/runs", run_json("tight", "store", 2, 1)).status(),
+        () => run_with_watermarks(ann, id, "tight", watermarks("store", 2, 1)).status(),
         () => ann.delete("/pipelines/{id}").status(),
       ),
     )
@@ -286,10 +258,8 @@ test "a run that's added as its pipeline is deleted isn't left behind" with scen
 
 // Adds a pipeline whose first stage is named like a formula, and returns the path of its sheet.
 fn add_sheet(client: TestClient, steps: Int) -> Text {
-  described =
-    pipeline_json("ingest").replace("parse", "=1+1").replace(`"steps":40`, "\"steps\":{steps}")
-  created = client.post("/pipelines", described)
-  "/pipelines/{created.text_at("id")}/runs/{created.text_at("runs.0.id")}/sheet.csv"
+  described = pipeline_json("ingest", Scenario { ..examples.slow_sink(), steps })
+  "{run_path(client.post("/pipelines", described.replace("parse", "=1+1")), 0)}/sheet.csv"
 }
 
 test "a run downloads as a spreadsheet, in which no name runs as a formula" with scenarios {
@@ -315,17 +285,15 @@ test "a sheet that's sent in batches carries a busy pipeline across each seam" w
 
   with_server(() => {
     ann = sign_up("ann")
-    described = json.object().put("name", "busy").put("scenario", busy).finish()
-    id = ann.post("/pipelines", described).text_at("id")
-    run = when_finished(ann, id)
-    body = ann.get("/pipelines/{id}/runs/{run.text_at("runs.0.id")}/sheet.csv").body
-    expect body == downloaded(busy)
+    shown = when_finished(ann, add_pipeline(ann, busy))
+    body = sheet_of(ann, shown, 0).body
+    expect body == expected_sheet(busy)
 
     // A batch has 5,000 rows, and the first of each has to know that the source was paused.
     lines = body.lines()
     for step in 5001..=busy.steps by 5000 { expect lines[step].split(',').get(2) == some("paused") }
 
-    expect lines[busy.steps].ends_with(",{run.int_at("runs.0.summary.finished")}")
+    expect lines[busy.steps].ends_with(",{shown.int_at("runs.0.summary.finished")}")
   })
 }
 
@@ -354,32 +322,18 @@ test "each member has one long download at a time" with scenarios {
 test "the comparison page charts each queue in each run" with scenarios {
   with_server(() => {
     ann = sign_up("ann")
-    id = ann.post("/pipelines", pipeline_json("ingest")).text_at("id")
-    _ = ann.post("/pipelines/{id}/runs", run_json("tight", "store", high: 2, low: 1))
+    id = add_pipeline(ann)
+    _ = run_with_watermarks(ann, id, "tight", watermarks("store", high: 2, low: 1))
     _ = when_finished(ann, id)
     shown = ann.get("/pipelines/{id}/comparison")
     expect shown.body.count("<svg") == 4 and shown.contains("tight") and shown.contains("high 2")
   })
 }
 
-// Adds a pipeline, waits for its baseline, and returns its id.
-fn add_finished(client: TestClient, scenario: Scenario) -> Text {
-  described = json.object().put("name", "ingest").put("scenario", scenario).finish()
-  id = client.post("/pipelines", described).text_at("id")
-  _ = when_finished(client, id)
-  id
-}
-
-// The first piece of `html` that goes from `opening` up to `closing`.
-fn part_of(html: Str, opening: Str, closing: Str) -> Str {
-  (_, some(rest)) = html.cut_text(opening) else panic("the page has no such part")
-  rest.cut_text(closing).0
-}
-
 // Both replies that show the run, and the comparison page, have to warn of just these stages.
 fn expect_warnings(client: TestClient, id: Str, run_at: Int, stages: [Text]) {
   pipeline = when_finished(client, id)
-  run = client.get("/pipelines/{id}/runs/{pipeline.text_at("runs.{run_at}.id")}")
+  run = client.get(run_path(pipeline, run_at))
   warnings =
     stages.map(stage => json.object().put("kind", "step_too_long").put("stage", stage).finish())
   expect run.json_at("warnings") == "[{warnings.join(",")}]"
@@ -390,10 +344,9 @@ fn expect_warnings(client: TestClient, id: Str, run_at: Int, stages: [Text]) {
   expect row.contains("Step may be too long") == not stages.is_empty()
   for at in 0..run.int_at("scenario.stages.size") {
     stage = run.text_at("scenario.stages.{at}.name")
-    charts = part_of(page, "<h2>Queue of {stage}</h2>", "<h2>")
-    chart = part_of(charts, "<figure><b>{name}</b>", "</figure>")
-    expect chart.contains("step may be too long for this queue") == stages.has(stage)
-    expect chart.contains("Try shorter steps with smaller rates") == stages.has(stage)
+    caption = caption_of(page, stage, name)
+    expect caption.contains("step may be too long for this queue") == stages.has(stage)
+    expect caption.contains("Try shorter steps with smaller rates") == stages.has(stage)
   }
 }
 
@@ -426,7 +379,7 @@ test "a warning needs twice the rate to be above the run's own low watermark" wi
     id = add_finished(ann, steady(50, [parse]))
     expect when_finished(ann, id).int_at("runs.0.summary.source.pauses.count") == 33
 
-    waiting = ann.post("/pipelines/{id}/runs", run_json("lower", "parse", high: 80, low: 59))
+    waiting = run_with_watermarks(ann, id, "lower", watermarks("parse", high: 80, low: 59))
     expect waiting.text_at("status") == "waiting" and not waiting.contains("warnings")
     expect_warnings(ann, id, 1, ["parse"])
     expect_warnings(ann, id, 0, [])
@@ -453,19 +406,15 @@ test "a warning is for the stage whose queue caused the pause" with scenarios {
   })
 }
 
-fn try_stages(client: TestClient, id: Str, name: Str, entries: Str) -> Reply {
-  client.post("/pipelines/{id}/runs", "\{\"name\":{json.quote(name)},\"stages\":[{entries}]}")
-}
-
 test "a run may try another rate or capacity, and its warnings go by its own" with scenarios {
   with_server(() => {
     ann = sign_up("ann")
     id = add_finished(ann, examples.ingest())
-    _ = try_stages(ann, id, "larger", `{"stage":"parse","capacity":400,"high_watermark":320}`)
-    _ = try_stages(ann, id, "smaller", `{"stage":"store","capacity":80}`)
-    _ = try_stages(ann, id, "at 41", `{"stage":"parse","service_rate":41}`)
-    _ = try_stages(ann, id, "at 40", `{"stage":"parse","service_rate":40}`)
-    _ = try_stages(ann, id, "same", "")
+    _ = run_with_stages(ann, id, "larger", `{"stage":"parse","capacity":400,"high_watermark":320}`)
+    _ = run_with_stages(ann, id, "smaller", `{"stage":"store","capacity":80}`)
+    _ = run_with_stages(ann, id, "at 41", `{"stage":"parse","service_rate":41}`)
+    _ = run_with_stages(ann, id, "at 40", `{"stage":"parse","service_rate":40}`)
+    _ = run_with_stages(ann, id, "same")
 
     shown = when_finished(ann, id)
     var larger = examples.ingest()
@@ -497,7 +446,7 @@ test "a bad entry of stages is refused, with its place and the reason" with scen
       (`{"stage":"store","capacity":90},{"stage":"store"}`, "stages[1]", "listed twice"),
       (`{"stage":"load","capacity":90}`, "stages[0]", "no stage with that name"),
     ] {
-      reply = try_stages(ann, id, "bad", entries)
+      reply = run_with_stages(ann, id, "bad", entries)
       expect reply.status() == 400 and reply.text_at("field") == field and reply.contains(reason)
     }
 
@@ -527,7 +476,7 @@ test "both replies have a finished run's delays, without the figures that it lac
   with_server(() => {
     ann = sign_up("ann")
     id = add_finished(ann, examples.one_burst())
-    waiting = try_stages(ann, id, "down", `{"stage":"parse","service_rate":0}`)
+    waiting = run_with_stages(ann, id, "down", `{"stage":"parse","service_rate":0}`)
     expect waiting.text_at("status") == "waiting" and not waiting.contains("delays")
 
     shown = when_finished(ann, id)
@@ -540,27 +489,19 @@ test "both replies have a finished run's delays, without the figures that it lac
   })
 }
 
-// The cells of a run's row that have its delays and its unfinished items.
-fn delay_cells(page: Str, name: Str) -> Text {
-  cells = part_of(page, "<tr><td>{name}</td>", "</tr>").split_text("</td>").list()
-  cells[6..12].map(cell => cell.trim_prefix("<td>")).join(" ")
-}
-
 test "the page has each run's settings, delays and unfinished items" with scenarios {
   with_server(() => {
     ann = sign_up("ann")
     id = add_finished(ann, examples.ingest())
-    _ = try_stages(ann, id, "faster", `{"stage":"store","service_rate":10}`)
+    _ = run_with_stages(ann, id, "faster", `{"stage":"store","service_rate":10}`)
     _ = when_finished(ann, id)
     page = ann.get("/pipelines/{id}/comparison").body
     expect delay_cells(page, "baseline") == "10 15 43 46 16 3"
     expect delay_cells(page, "faster").ends_with(" 22 24 16 3")
     expect part_of(page, "<tr><td>faster", "</tr>").contains("store: service rate from 6.5 to 10")
 
-    charts = part_of(page, "<h2>Queue of store</h2>", "<h2>")
-    expect part_of(charts, "<b>baseline", "</figure>")
-      .contains("Capacity 100, served at 6.5 a step")
-    expect part_of(charts, "<b>faster", "</figure>").contains("Capacity 100, served at 10 a step")
+    expect caption_of(page, "store", "baseline").contains("Capacity 100, served at 6.5 a step")
+    expect caption_of(page, "store", "faster").contains("Capacity 100, served at 10 a step")
   })
 }
 
@@ -568,7 +509,7 @@ test "a run in which nothing finishes can't pass for a quick one" with scenarios
   with_server(() => {
     ann = sign_up("ann")
     id = add_finished(ann, examples.one_burst())
-    _ = try_stages(ann, id, "down", `{"stage":"parse","service_rate":0}`)
+    _ = run_with_stages(ann, id, "down", `{"stage":"parse","service_rate":0}`)
     _ = when_finished(ann, id)
     page = ann.get("/pipelines/{id}/comparison").body
     expect delay_cells(page, "baseline") == "3 3 7 7 0 –"
@@ -624,7 +565,7 @@ test "each run is its pipeline with just the settings that it asked for, or is r
         named.add(at)
       }
 
-      reply = try_stages(ann, id, "another", entries.map(entry => entry.as_json()).join(","))
+      reply = run_with_stages(ann, id, "another", entries.map(entry => entry.as_json()).join(","))
       if bad.first() is some(position) {
         expect reply.status() == 400 and reply.text_at("field") == "stages[{position}]"
       } else {
@@ -638,15 +579,9 @@ test "each run is its pipeline with just the settings that it asked for, or is r
     expect shown.int_at("runs.size") == accepted.size
     for at, scenario in accepted {
       expect shown.json_at("runs.{at}.scenario") == json.encode(scenario)
-      expect shown.json_at("runs.{at}.summary") == summary_json(scenario)
+      expect shown.json_at("runs.{at}.summary") == expected_summary(scenario)
     }
   })
-}
-
-// The spreadsheet of a run that's in a pipeline's reply.
-fn sheet_of(client: TestClient, pipeline: Reply, run_at: Int) -> Columns {
-  path = "/pipelines/{pipeline.text_at("id")}/runs/{pipeline.text_at("runs.{run_at}.id")}"
-  read_columns(client.get("{path}/sheet.csv").body)
 }
 
 // The delays of a run that's in a pipeline's reply.
@@ -659,17 +594,17 @@ test "a queue starts with its items, which fall due and arrive in step 1" with s
   with_server(() => {
     ann = sign_up("ann")
     id = add_finished(ann, Scenario { ..steady(0, [parse]), steps: 6 })
-    _ = try_stages(ann, id, "down", `{"stage":"parse","service_rate":0}`)
+    _ = run_with_stages(ann, id, "down", `{"stage":"parse","service_rate":0}`)
     shown = when_finished(ann, id)
 
-    baseline = sheet_of(ann, shown, 0)
+    baseline = read_columns(sheet_of(ann, shown, 0).body)
     expect baseline.numbers("parse: queue") == [3, 1, 0, 0, 0, 0]
     expect baseline.numbers("finished") == [0, 2, 4, 5, 5, 5]
     expect baseline.numbers("arrived") == List.filled(6, 5)
     expect shown.int_at("runs.0.summary.stages.0.peak_depth") == 3
     expect both_figures(shown_delays(shown, 0)) == ("5 0.00 0 0 0 0 0 -", "5 1.80 2 3 3 3 0 -")
 
-    expect sheet_of(ann, shown, 1).numbers("parse: queue") == List.filled(6, 5)
+    expect read_columns(sheet_of(ann, shown, 1).body).numbers("parse: queue") == List.filled(6, 5)
     expect shown.int_at("runs.1.summary.source.pauses.count") == 0
     expect both_figures(shown_delays(shown, 1)).1 == "0 - - - - - 5 5"
   })
@@ -681,8 +616,8 @@ test "each queue's items come on top of the arrivals" with scenarios {
   scenario = starting_with(Scenario { ..steady(1, [parse, store]), steps: 8 }, [3, 5])
   with_server(() => {
     ann = sign_up("ann")
-    shown = when_finished(ann, add_finished(ann, scenario))
-    columns = sheet_of(ann, shown, 0)
+    shown = when_finished(ann, add_pipeline(ann, scenario))
+    columns = read_columns(sheet_of(ann, shown, 0).body)
     titles = ["arrived", "parse: queue", "parse: in service", "store: queue", "store: in service"]
     expect titles.map(title => columns.numbers(title)[0]) == [9, 2, 2, 4, 1]
     expect shown.int_at("runs.0.summary.arrived") == 16
@@ -699,8 +634,8 @@ test "every run starts with its pipeline's items, and the replies show them" wit
   with_server(() => {
     ann = sign_up("ann")
     id = add_finished(ann, starting_with(examples.ingest(), [150, 50]))
-    _ = try_stages(ann, id, "faster", `{"stage":"store","service_rate":10}`)
-    _ = ann.post("/pipelines/{id}/runs", run_json("narrow", "store", high: 40, low: 20))
+    _ = run_with_stages(ann, id, "faster", `{"stage":"store","service_rate":10}`)
+    _ = run_with_watermarks(ann, id, "narrow", watermarks("store", high: 40, low: 20))
     shown = when_finished(ann, id)
     for path in ["scenario", "runs.0.scenario", "runs.1.scenario", "runs.2.scenario"] {
       expect [0, 1].map(at => shown.int_at("{path}.stages.{at}.initial_depth")) == [150, 50]
@@ -712,12 +647,12 @@ test "every run starts with its pipeline's items, and the replies show them" wit
     expect both_figures(shown_delays(shown, 0))
       == ("3560 3.21 0 20 33 34 0 -", "3544 24.36 24 53 60 63 16 3")
 
-    faster = sheet_of(ann, shown, 1)
+    faster = read_columns(sheet_of(ann, shown, 1).body)
     expect faster.numbers("parse: queue")[0] == 139 and faster.numbers("store: queue")[0] == 40
     expect both_figures(shown_delays(shown, 1)).1 == "3544 9.15 5 22 24 24 16 3"
 
     // Store's 50 items are above this run's own high watermark, so parse starts paused.
-    narrow = sheet_of(ann, shown, 2)
+    narrow = read_columns(sheet_of(ann, shown, 2).body)
     expect narrow.words("parse: state")[0] == "paused" and narrow.numbers("parse: queue")[0] == 154
   })
 }
@@ -726,7 +661,7 @@ test "the page says what each queue starts with, and no row calls that a change"
   with_server(() => {
     ann = sign_up("ann")
     id = add_finished(ann, starting_with(examples.ingest(), [150, 50]))
-    _ = try_stages(ann, id, "faster", `{"stage":"store","service_rate":10}`)
+    _ = run_with_stages(ann, id, "faster", `{"stage":"store","service_rate":10}`)
     _ = when_finished(ann, id)
     page = ann.get("/pipelines/{id}/comparison").body
     expect part_of(page, "<h2>Queue of parse</h2>", "</p>").contains("starts with 150 items")
@@ -770,22 +705,17 @@ test "a run can't give an initial depth, or a capacity that's below one" with sc
       (`{"stage":"store","initial_depth":50}`, "stages[0].initial_depth"),
       (`{"stage":"parse"},{"stage":"store","capacity":49,"high_watermark":40}`, "stages[1]"),
     ] {
-      reply = try_stages(ann, id, "bad", entries)
+      reply = run_with_stages(ann, id, "bad", entries)
       expect reply.status() == 400 and reply.text_at("field") == field
     }
 
     marks = `{"stage":"store","high_watermark":60,"low_watermark":9,"initial_depth":10}`
-    expect ann.post("/pipelines/{id}/runs", changes_json("bad", [marks])).status() == 400
+    expect run_with_watermarks(ann, id, "bad", marks).status() == 400
     expect ann.get("/pipelines/{id}").int_at("runs.size") == 1
 
     just_fits = `{"stage":"store","capacity":50,"high_watermark":40}`
-    expect try_stages(ann, id, "full", just_fits).status() == 201
+    expect run_with_stages(ann, id, "full", just_fits).status() == 201
   })
-}
-
-fn caption_of(page: Str, stage: Str, run: Str) -> Text {
-  chart = part_of(part_of(page, "<h2>Queue of {stage}</h2>", "<h2>"), "<b>{run}</b>", "</figure>")
-  part_of(chart, "<figcaption>", "</figcaption>")
 }
 
 test "the page shows the items that a fast stage holds in service" with scenarios {
@@ -794,7 +724,7 @@ test "the page shows the items that a fast stage holds in service" with scenario
   with_server(() => {
     ann = sign_up("ann")
     id = add_finished(ann, Scenario { ..steady(2, [parse, store]), steps: 600 })
-    _ = try_stages(ann, id, "slower", `{"stage":"parse","service_rate":10}`)
+    _ = run_with_stages(ann, id, "slower", `{"stage":"parse","service_rate":10}`)
     shown = when_finished(ann, id)
     expect shown.int_at("runs.0.summary.finished") == 596
     expect shown.int_at("runs.0.summary.source.pauses.count") == 0
@@ -815,10 +745,10 @@ test "the page explains a pause that began before step 1" with scenarios {
   with_server(() => {
     ann = sign_up("ann")
     id = add_finished(ann, Scenario { ..steady(0, [parse]), steps: 4 })
-    _ = try_stages(ann, id, "higher", `{"stage":"parse","high_watermark":9}`)
+    _ = run_with_stages(ann, id, "higher", `{"stage":"parse","high_watermark":9}`)
     shown = when_finished(ann, id)
     expect shown.json_at("runs.0.summary.source.pauses") == `{"count":1,"steps":0}`
-    expect not sheet_of(ann, shown, 0).words("source state").has("pauses")
+    expect not read_columns(sheet_of(ann, shown, 0).body).words("source state").has("pauses")
 
     page = ann.get("/pipelines/{id}/comparison").body
     baseline = caption_of(page, "parse", "baseline")
@@ -854,7 +784,7 @@ test "the replies and the page warn of just the stages that the rule names" (ske
     var raised = copy scenario
     (name, high) = (scenario.stages[0].name, scenario.stages[0].capacity)
     raised.stages[0] = Stage { ..raised.stages[0], high_watermark: high, low_watermark: high - 1 }
-    _ = ann.post("/pipelines/{id}/runs", run_json("raised", name, high, high - 1))
+    _ = run_with_watermarks(ann, id, "raised", watermarks(name, high, high - 1))
 
     expect_warnings(ann, id, 0, stages_to_warn_of(scenario))
     expect_warnings(ann, id, 1, stages_to_warn_of(raised))
@@ -871,7 +801,7 @@ test "a lone stage whose queue costs it items has a warning" (sketch: Sketch) wi
   best = report.simulate_to_end(Scenario { ..drawn, stages: [roomy] }).summary.finished
   with_server(() => {
     ann = sign_up("ann")
-    shown = when_finished(ann, add_finished(ann, Scenario { ..drawn, stages: [stage] }))
+    shown = when_finished(ann, add_pipeline(ann, Scenario { ..drawn, stages: [stage] }))
     if shown.int_at("runs.0.summary.finished") < best {
       expect shown.int_at("runs.0.warnings.size") == 1
     }
@@ -881,7 +811,7 @@ test "a lone stage whose queue costs it items has a warning" (sketch: Sketch) wi
 test "an open comparison page hears as a run is added, finished and deleted" with scenarios {
   with_server(() => {
     (ann, bo) = (sign_up("ann"), sign_up("bo"))
-    id = ann.post("/pipelines", pipeline_json("ingest")).text_at("id")
+    id = add_pipeline(ann)
     _ = when_finished(ann, id)
     expect bo.get("/pipelines/{id}/events").status() == 404
     expect ann.get("/pipelines/{id}/comparison").contains("/live.js")
@@ -893,7 +823,7 @@ test "an open comparison page hears as a run is added, finished and deleted" wit
     expect live.read_for(2s).is_empty()
 
     set_disk_fault(:slow(2s))  // This keeps the run waiting for long enough to see it.
-    run_id = ann.post("/pipelines/{id}/runs", run_json("tight", "store", 2, 1)).text_at("id")
+    run_id = run_with_watermarks(ann, id, "tight", watermarks("store", 2, 1)).text_at("id")
     expect live.read_for(500ms).size == 1
     expect ann.get("/pipelines/{id}/comparison").contains("Simulating")
     expect live.read_for(10s).size == 1
@@ -909,7 +839,7 @@ test "an open comparison page hears as a run is added, finished and deleted" wit
 
 test "a browser signs in by a form, finds its pipelines and signs out" with scenarios {
   with_server(() => {
-    id = sign_up("ann").post("/pipelines", pipeline_json("ingest")).text_at("id")
+    id = add_pipeline(sign_up("ann"))
     path = "/pipelines/{id}/comparison"
     expect anonymous().get(path).header("content-type").starts_with("application/json")
 
@@ -1014,35 +944,31 @@ test "each refusal of the form has a sentence of its own" with scenarios {
   })
 }
 
-fn add_pipeline(client: TestClient, i: Int) -> Reply {
-  client.with_header("idempotency-key", "key-{i}").post("/pipelines", pipeline_json("p{i}"))
-}
-
 test "a member has at most 5,000 idempotency keys in a day" with scenarios {
   set_time_limit(5m)
   with_server(() => {
     (ann, bo) = (sign_up("ann"), sign_up("bo"))
-    first = add_pipeline(ann, 0)
+    first = post_with_key(ann, 0)
     expect ann.delete("/pipelines/{first.text_at("id")}").status() == 204
     for i in 1..4999 {
-      expect ann.delete("/pipelines/{add_pipeline(ann, i).text_at("id")}").status() == 204
+      expect ann.delete("/pipelines/{post_with_key(ann, i).text_at("id")}").status() == 204
     }
 
     // Three requests race for the last key.
-    racing = tasks.map_index(3, i => add_pipeline(ann, 4999 + i).status())
+    racing = tasks.map_index(3, i => post_with_key(ann, 4999 + i).status())
     expect racing.sorted() == [201, 429, 429]
     last_id = ann.get("/pipelines").text_at("pipelines.0.id")
     expect ann.delete("/pipelines/{last_id}").status() == 204
 
-    expect add_pipeline(ann, 6000).status() == 429
+    expect post_with_key(ann, 6000).status() == 429
     kill()
     start([])
-    expect add_pipeline(ann, 6000).status() == 429
+    expect post_with_key(ann, 6000).status() == 429
     expect ann.get("/pipelines").int_at("pipelines.size") == 0
 
-    repeated = add_pipeline(ann, 0)
+    repeated = post_with_key(ann, 0)
     expect repeated.status() == 201 and repeated.body == first.body
-    expect add_pipeline(bo, 6000).status() == 201
+    expect post_with_key(bo, 6000).status() == 201
     without_key = ann.post("/pipelines", pipeline_json("ingest"))
     expect without_key.status() == 201
 
@@ -1050,15 +976,15 @@ test "a member has at most 5,000 idempotency keys in a day" with scenarios {
     path = "/pipelines/{without_key.text_at("id")}"
     before = when_finished(ann, without_key.text_at("id")).body
     keyed = ann.with_header("idempotency-key", "another")
-    expect keyed.post("{path}/runs", changes_json("more", [])).status() == 429
+    expect run_with_watermarks(keyed, without_key.text_at("id"), "more").status() == 429
     expect keyed.delete("{path}/runs/{without_key.text_at("runs.0.id")}").status() == 429
     expect keyed.delete(path).status() == 429
     expect ann.get(path).body == before
 
     wait(day - 1h)
-    expect add_pipeline(ann, 6000).status() == 429
+    expect post_with_key(ann, 6000).status() == 429
     wait(2h)
-    expect add_pipeline(ann, 6000).status() == 201
+    expect post_with_key(ann, 6000).status() == 201
   })
 }
 
@@ -1070,17 +996,17 @@ test "whatever fails, an accepted run gets its result and a retry doesn't add an
   with_server(() => {
     members = [sign_up("ann"), sign_up("bo")]
     replies = simulate(() => {
-      sent = tasks.map_index(2, i => add_pipeline(members[i], i))
+      sent = tasks.map_index(2, i => post_with_key(members[i], i))
       wait(1s)
       sent
     })
 
     for i, reply in replies {
-      id = add_pipeline(members[i], i).text_at("id")
+      id = post_with_key(members[i], i).text_at("id")
       if reply.end is :status(201) { expect reply.text_at("id") == id }
       expect members[i].get("/pipelines").int_at("pipelines.size") == 1
       finished = when_finished(members[i], id, limit: 1m)
-      expect finished.json_at("runs.0.summary") == summary_json(examples.slow_sink())
+      expect finished.json_at("runs.0.summary") == expected_summary(examples.slow_sink())
     }
   })
 }
@@ -1088,7 +1014,7 @@ test "whatever fails, an accepted run gets its result and a retry doesn't add an
 // A slow disk holds up the worker's save, so the run is still waiting when `interrupt` is called.
 fn add_pipeline_and(client: TestClient, interrupt: fn()) -> Text {
   set_disk_fault(:slow(2s))
-  id = add_pipeline(client, 0).text_at("id")
+  id = post_with_key(client, 0).text_at("id")
   expect client.get("/pipelines/{id}").text_at("runs.0.status") == "waiting"
   interrupt()
   id
@@ -1100,7 +1026,8 @@ test "a run that was waiting at a power loss is finished after the restart" with
     id = add_pipeline_and(ann, power_loss)
     set_disk_fault(:ok)
     start([])
-    expect when_finished(ann, id).json_at("runs.0.summary") == summary_json(examples.slow_sink())
+    expect when_finished(ann, id).json_at("runs.0.summary")
+      == expected_summary(examples.slow_sink())
   })
 }
 
@@ -1108,20 +1035,16 @@ test "a run that was waiting at a power loss is finished after the restart" with
 // It leaves the disk slow, so that saving each result takes a while, as simulating a long run
 // would.
 fn add_waiting_runs(members: [TestClient], counts: [Int]) -> List<Text> {
-  ids = members.map(member => add_pipeline(member, 0).text_at("id"))
+  ids = members.map(member => post_with_key(member, 0).text_at("id"))
   wait(1s)
   set_disk_fault(:slow(1s))
   tasks.each_index(members.size, at => {
     tasks.each_index(counts[at], _ => {
-      expect members[at].post("/pipelines/{ids[at]}/runs", changes_json("more", [])).status() == 201
+      expect run_with_watermarks(members[at], ids[at], "more").status() == 201
     })
   })
 
   ids
-}
-
-fn waiting_count(client: TestClient, id: Str) -> Int {
-  client.get("/pipelines/{id}").body.count(`"waiting"`)
 }
 
 test "after a restart, Bo's run doesn't wait behind all of Ann's" with scenarios {
@@ -1129,18 +1052,12 @@ test "after a restart, Bo's run doesn't wait behind all of Ann's" with scenarios
     (ann, bo) = (sign_up("ann"), sign_up("bo"))
     ids = add_waiting_runs([ann, bo], [12, 1])
     power_loss()
+    expect waiting_counts(ids)[1] == 1
+
     start([])
-    expect waiting_count(bo, ids[1]) == 1
-
     _ = when_finished(bo, ids[1], limit: 2m)
-    expect waiting_count(ann, ids[0]) >= 10
+    expect waiting_counts(ids)[0] >= 10
   })
-}
-
-// How many of each pipeline's runs are waiting, all at one moment.
-fn waiting_counts(ids: [Text]) -> List<Int> {
-  waiting = scenarios.stored_rows("runs").filter(row => not row.value.contains("summary"))
-  ids.map(id => waiting.count(row => row.key.contains(id)))
 }
 
 fn main_on_unlucky_disk() -> u8 {
@@ -1159,16 +1076,16 @@ test "a run that's left behind during the sweep doesn't wait for the backlog ahe
     power_loss()
     start([])
     set_disk_fault(:slow(3s))
-    at_restart = waiting_count(ann, anns)
-    expect becomes_true(10s, () => waiting_count(ann, anns) < at_restart)
+    at_restart = waiting_counts([anns])[0]
+    expect becomes_true(10s, () => waiting_counts([anns])[0] < at_restart)
 
     since = checkpoint()
     bos = bo.post("/pipelines", pipeline_json("unlucky")).text_at("id")
     expect becomes_true(10s, () => since.was_logged("can't be saved"))
-    expect waiting_count(bo, bos) == 1
+    expect waiting_counts([bos]) == [1]
 
     _ = when_finished(bo, bos, limit: 5m)
-    expect waiting_count(ann, anns) >= 30
+    expect waiting_counts([anns])[0] >= 30
   })
 }
 
@@ -1301,7 +1218,7 @@ test "no new run waits for all of the stored ones, and members take turns at tho
     ]
     upgrade_slowly()
 
-    ids = tasks.map_index(2, i => add_pipeline(members[i], i).text_at("id"))
+    ids = tasks.map_index(2, i => post_with_key(members[i], i).text_at("id"))
     for i, id in ids {
       expect when_finished(members[i], id, limit: 1m).contains("delays")
     }
@@ -1317,11 +1234,11 @@ test "a new run that a crash leaves behind doesn't wait for its owner's stored o
     ann = sign_up("ann")
     old_id = add_old(ann, examples.slow_sink(), run_count: 30)
     upgrade_slowly()
-    id = add_pipeline(ann, 0).text_at("id")
+    id = post_with_key(ann, 0).text_at("id")
     power_loss()
-    start([])
-    expect waiting_count(ann, id) == 1
+    expect waiting_counts([id]) == [1]
 
+    start([])
     _ = when_finished(ann, id, limit: 2m)
     expect count_with_delays(ann, old_id) <= 8
     expect becomes_true(2m, () => count_with_delays(ann, old_id) == 30)
@@ -1347,7 +1264,7 @@ test "whatever fails, each stored run gets its delays, and one that's deleted st
       expect ann.get("/pipelines/{kept}").json_at("runs.{at}.delays")
         == json.encode(simulated_delays(examples.slow_sink()))
       expect ann.get("/pipelines/{kept}").json_at("runs.{at}.summary")
-        == summary_json(examples.slow_sink())
+        == expected_summary(examples.slow_sink())
     }
 
     if deleted.end is :status(204) { expect scenarios.stored_rows("runs").size == 2 }
@@ -1361,7 +1278,7 @@ test "a result that couldn't be saved is made again, with no restart" with scena
 
     // The pipeline has been written when the disk fills up, and its result hasn't.
     (created, _) = tasks.all(
-      () => add_pipeline(ann, 0),
+      () => post_with_key(ann, 0),
       () => {
         wait(1s)
         set_disk_fault(:full)
@@ -1374,7 +1291,7 @@ test "a result that couldn't be saved is made again, with no restart" with scena
 
     set_disk_fault(:ok)
     finished = when_finished(ann, id, limit: 1m)
-    expect finished.json_at("runs.0.summary") == summary_json(examples.slow_sink())
+    expect finished.json_at("runs.0.summary") == expected_summary(examples.slow_sink())
   })
 }
 
@@ -1382,20 +1299,20 @@ test "while memory is short, a new run gets 507 and saves nothing, but a repeat 
     with scenarios {
   with_server(() => {
     ann = sign_up("ann")
-    first = add_pipeline(ann, 0)
+    first = post_with_key(ann, 0)
     id = first.text_at("id")
     before = when_finished(ann, id).body
 
     runtime.simulate_memory_shortage(true)
-    for refused in [add_pipeline(ann, 1), try_stages(ann, id, "more", "")] {
+    for refused in [post_with_key(ann, 1), run_with_stages(ann, id, "more")] {
       expect refused.status() == 507 and refused.text_at("error") == "memory"
     }
 
-    expect add_pipeline(ann, 0).body == first.body
+    expect post_with_key(ann, 0).body == first.body
     expect ann.get("/pipelines/{id}").body == before and scenarios.stored_rows("runs").size == 1
 
     runtime.simulate_memory_shortage(false)
-    expect add_pipeline(ann, 1).status() == 201
+    expect post_with_key(ann, 1).status() == 201
   })
 }
 
@@ -1404,7 +1321,7 @@ test "a run that's deleted while it's simulated stays deleted" with scenarios {
     ann = sign_up("ann")
     since = checkpoint()
     simulate(only: [], () => {
-      id = add_pipeline(ann, 0).text_at("id")
+      id = post_with_key(ann, 0).text_at("id")
       expect ann.delete("/pipelines/{id}").status() == 204
       wait(1s)
     })
@@ -1443,12 +1360,11 @@ fn expect_name(name: Str, is_accepted: Bool) {
   id = add_finished(ann, examples.slow_sink())
   with_stage =
     pipeline_json("ingest").replace(`"store"`, json.quote(name)).replace("parse", "store")
-  for (path, body, field, shown_at) in [
-    ("/pipelines", pipeline_json(name), "name", "name"),
-    ("/pipelines", with_stage, "scenario.stages[1].name", "scenario.stages.1.name"),
-    ("/pipelines/{id}/runs", changes_json(name, []), "name", "name"),
+  for (reply, field, shown_at) in [
+    (ann.post("/pipelines", pipeline_json(name)), "name", "name"),
+    (ann.post("/pipelines", with_stage), "scenario.stages[1].name", "scenario.stages.1.name"),
+    (run_with_watermarks(ann, id, name), "name", "name"),
   ] {
-    reply = ann.post(path, body)
     if is_accepted {
       expect reply.status() == 201 and reply.text_at(shown_at) == name
     } else {
@@ -1529,13 +1445,10 @@ test "a scenario is accepted at each limit, and refused just past it" with scena
 // send that route one here.
 fn set_up_customer(name: Str) -> Customer {
   (owner, spare) = (sign_up(name), log_in(name))
-  described = json.object()
-    .put("name", name)
-    .put("scenario", starting_with(examples.slow_sink(), [1, 2]))
-    .finish()
+  described = pipeline_json(name, starting_with(examples.slow_sink(), [1, 2]))
   id = owner.post("/pipelines", described.replace("parse", name)).text_at("id")
-  _ = owner.post("/pipelines/{id}/runs", run_json(name, "store", 2, 1))
-  _ = try_stages(
+  _ = run_with_watermarks(owner, id, name, watermarks("store", 2, 1))
+  _ = run_with_stages(
     owner,
     id,
     name,
@@ -1574,7 +1487,7 @@ test "nobody else can tell that Ann has added a run to a pipeline" with scenario
     _ = worlds.secretly(
       owner: ann,
       outsiders: [bo, anonymous()],
-      () => ann.post("/pipelines/{id}/runs", run_json("secret", "store", 3, 1)),
+      () => run_with_watermarks(ann, id, "secret", watermarks("store", 3, 1)),
     )
   })
 }
