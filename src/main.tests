@@ -2,34 +2,26 @@
 import json
 import runtime
 import tasks
-import server/access_test { Customer }
 import server/private_rows { Private }
-import server/request_search
 import server/scenarios {
-  Reply, TestClient, anonymous, as_user, becomes_true, checkpoint, day, kill, power_loss,
-  set_disk_fault, start, wait,
+  Reply, TestClient, anonymous, becomes_true, checkpoint, day, kill, power_loss, set_disk_fault,
+  start, wait,
 }
-import server/two_worlds
 import server/verbs { Verbs }
 import ./delays { both_figures, Delays }
 import ./examples { stage_of, starting_with, steady, Sketch }
 import ./report { simulated_delays, Report }
-import ./scenario { max_capacity, Arrivals, Rate, Scenario, Stage }
+import ./scenario { max_capacity, Rate, Scenario, Stage }
+import ./sheet { columns_of, read_columns }
+import ./state { Pipeline, Run }
 import ./scenes/helpers {
   add_finished, add_pipeline, caption_of, delay_cells, expected_sheet, expected_summary, part_of,
   pipeline_json, post_with_key, run_path, run_with_stages, run_with_watermarks, sheet_of, sign_up,
   waiting_counts, watermarks, when_finished,
 }
-import ./sheet { columns_of, read_columns, sheet_text, Columns }
-import ./state { Pipeline, Run }
 import ./unlucky_disk { UnluckyDisk, UnluckyWrites, WriteCounter }
 
-fn with_server(scene: fn()) { scenarios.run(main, scene) }
-
-fn log_in(name: Str) -> TestClient {
-  as_user(name)
-    .with_login(anonymous().post("/login", "name={name}&password={name}+password", :form))
-}
+pub fn with_server(scene: fn()) { scenarios.run(main, scene) }
 
 test "a pipeline is saved once for each idempotency key, even across a crash" with scenarios {
   with_server(() => {
@@ -165,8 +157,9 @@ test "each run gets the watermarks that it asked for, or is refused" (asks: Asks
   })
 }
 
-// Each number picks a pipeline or a run, from those that there are.
-type Edit = add_pipeline | add_run(Few) | delete_pipeline(Few) | delete_run(Few, Few)
+// A Pick chooses a pipeline or a run, from those that there are.
+type Pick = Int where 0 <= it <= 3
+type Edit = add_pipeline | add_run(Pick) | delete_pipeline(Pick) | delete_run(Pick, Pick)
 type Edits = List<Edit> where it.size <= 8
 data Kept { id: Text, run_ids: List<Text> }
 
@@ -837,113 +830,6 @@ test "an open comparison page hears as a run is added, finished and deleted" wit
   })
 }
 
-test "a browser signs in by a form, finds its pipelines and signs out" with scenarios {
-  with_server(() => {
-    id = add_pipeline(sign_up("ann"))
-    path = "/pipelines/{id}/comparison"
-    expect anonymous().get(path).header("content-type").starts_with("application/json")
-
-    var browser = anonymous().with_header("accept", "text/html").with_cookies()
-    form = browser.get(path)
-    expect form.status() == 401 and form.contains("/sign-in") and not form.contains("is wrong")
-    expect browser.post("/sign-in", "name=ann&password=a+bad+guess").contains("is wrong")
-    expect browser.post("/sign-in", "name=ann&password=ann+password").contains(path)
-    expect browser.get(path).contains("Queue of store")
-
-    expect browser.post_cross_site("/sign-out", "").status() == 403
-    expect browser.post("/sign-out", "").contains("/sign-in")
-    expect browser.get(path).status() == 401
-  })
-}
-
-// What a sign-in page says is wrong. The reply has to be that page.
-fn sign_in_note(reply: Reply) -> Text {
-  expect reply.header("content-type").starts_with("text/html")
-  expect reply.body.contains(`<form method="post" action="/sign-in">`)
-  copy part_of(reply.body, "<h1>Sign in</h1><p>", "</p>")
-}
-
-test "a form with a blank name or no password comes back, and says which" with scenarios {
-  (sent, note, code, message) = each(
-    ("name=+&password=x", "That name is blank", "bad_request", "a name has to be 1 to 1,024 bytes"),
-    ("name=ann", "The password is missing", "bad_password", "the password is missing"),
-  )
-
-  with_server(() => {
-    form = anonymous().with_header("accept", "text/html").post("/sign-in", sent, :form)
-    expect form.status() == 400 and sign_in_note(form).starts_with(note)
-
-    plain = anonymous().post("/sign-in", sent, :form)
-    expect plain.status() == 400
-    expect plain.body == json.object().put("error", code).put("message", message).finish()
-  })
-}
-
-type Field = absent | correct | blank | too_long | too_large | typed(Text)
-type Obstacle = nothing | other_site | full_disk
-
-fn Field.in_form(self, name: Str, correct: Str) -> Text {
-  value: Text = match self {
-    :absent => return ""
-    :correct => correct
-    :blank => " "
-    :too_long => "x".repeat(2000)
-    :too_large => "x".repeat(70_000)
-    :typed(text) => text
-  }
-
-  "{name}={value.percent_encode()}"
-}
-
-// Signs in as a program and as a browser. Returns the status, and the browser's sentence if any.
-fn sign_in_both_ways(name: Field, password: Field, obstacle: Obstacle) -> (Int, Text) {
-  _ = sign_up("ann")
-  var client = anonymous()
-  match obstacle {
-    :nothing => {}
-    :other_site => client = client.with_header("sec-fetch-site", "cross-site")
-    :full_disk => set_disk_fault(:full, optional: true)
-  }
-
-  sent = "{name.in_form("name", "ann")}&{password.in_form("password", "ann password")}"
-  plain = client.post("/sign-in", sent, :form)
-  form = client.with_header("accept", "text/html").post("/sign-in", sent, :form)
-  expect form.status() == plain.status()
-  expect form.contains("retry-after") == plain.contains("retry-after")
-  if plain.status() == 303 { return (303, "") }
-
-  expect plain.header("content-type") == "application/json"
-  (form.status(), sign_in_note(form))
-}
-
-test "however a sign-in is refused, a browser gets the form and a sentence, with the same status" (
-  name: Field,
-  password: Field,
-) with scenarios {
-  set_time_limit(2m)
-  obstacle = each(Obstacle.all)
-  with_server(() => {
-    (status, note) = sign_in_both_ways(name, password, obstacle)
-    if status != 303 { expect note.ends_with(".") and not note.contains("_") }
-  })
-}
-
-test "each refusal of the form has a sentence of its own" with scenarios {
-  cases: List<(Field, Field, Obstacle, Int, Text)> = [
-    (:absent, :correct, :nothing, 400, "name is blank"),
-    (:too_long, :correct, :nothing, 400, "too long"),
-    (:correct, :blank, :nothing, 401, "is wrong"),
-    (:correct, :correct, :other_site, 403, "another site"),
-    (:correct, :too_large, :nothing, 413, "too long"),
-    (:correct, :correct, :full_disk, 507, "Try again later"),
-  ]
-  (name, password, obstacle, expected, words) = cases[each(0..cases.size)]
-  with_server(() => {
-    (status, note) = sign_in_both_ways(name, password, obstacle)
-    expect status == expected and note.contains(words)
-  })
-}
-
 test "a member has at most 5,000 idempotency keys in a day" with scenarios {
   set_time_limit(5m)
   with_server(() => {
@@ -1353,64 +1239,6 @@ test "a bad scenario is refused, with the reason" with scenarios {
   })
 }
 
-// Gives this name to a new pipeline, to a new pipeline's second stage and to a new run. Each has to
-// keep it exactly, or else be refused with that name's field and save nothing.
-fn expect_name(name: Str, is_accepted: Bool) {
-  ann = sign_up("ann")
-  id = add_finished(ann, examples.slow_sink())
-  with_stage =
-    pipeline_json("ingest").replace(`"store"`, json.quote(name)).replace("parse", "store")
-  for (reply, field, shown_at) in [
-    (ann.post("/pipelines", pipeline_json(name)), "name", "name"),
-    (ann.post("/pipelines", with_stage), "scenario.stages[1].name", "scenario.stages.1.name"),
-    (run_with_watermarks(ann, id, name), "name", "name"),
-  ] {
-    if is_accepted {
-      expect reply.status() == 201 and reply.text_at(shown_at) == name
-    } else {
-      expect reply.status() == 400 and reply.text_at("field") == field
-    }
-  }
-
-  expect scenarios.stored_rows("runs").size == if is_accepted { 4 } else { 1 }
-}
-
-test "a new name can't begin or end with white space, or hold a control character" with scenarios {
-  name = each(" ", " a", "a\nb", "\u{0}", "store ", "faster ")
-  with_server(() => expect_name(name, is_accepted: false))
-}
-
-test "a name may have spaces inside it, and any letters" with scenarios {
-  name = each("night batch", "größe")
-  with_server(() => expect_name(name, is_accepted: true))
-}
-
-// Characters of each kind, including some that look blank but are neither white space nor controls.
-table Mark         | text: Str  | is_space: Bool | is_control: Bool {
-  letter           | "a"        | false          | false
-  space            | " "        | true           | false
-  no_break_space   | "\u{a0}"   | true           | false
-  line_separator   | "\u{2028}" | true           | false
-  wide_space       | "\u{3000}" | true           | false
-  tab              | "\t"       | true           | true
-  next_line        | "\u{85}"   | true           | true
-  null             | "\u{0}"    | false          | true
-  delete           | "\u{7f}"   | false          | true
-  last_control     | "\u{9f}"   | false          | true
-  zero_width_space | "\u{200b}" | false          | false
-  right_to_left    | "\u{200f}" | false          | false
-  emoji            | "🚰"       | false          | false
-}
-
-test "a name is refused just for white space at an end, or a control anywhere" with scenarios {
-  set_time_limit(2m)
-  mark = each(Mark.all)
-  (before, after) = each(("", ""), ("", "a"), ("a", ""), ("a", "b"))
-  is_at_an_end = before.is_empty() or after.is_empty()
-  is_refused = mark.is_control or mark.is_space and is_at_an_end
-  with_server(() => expect_name("{before}{mark.text}{after}", is_accepted: not is_refused))
-}
-
 // A valid pipeline, unless one of these numbers is past its limit.
 fn sized_json(stages: Int, bursts: Int, rate: Str, capacity: Int, name_size: Int) -> Text {
   stage = `"service_rate":1,"high_watermark":2,"low_watermark":1`
@@ -1438,78 +1266,5 @@ test "a scenario is accepted at each limit, and refused just past it" with scena
       described = sized_json(stages, bursts, rate, capacity, name_size)
       expect ann.post("/pipelines", described).status() == status
     }
-  })
-}
-
-// The next tests find each route by themselves. If one of them can't make a request work,
-// send that route one here.
-fn set_up_customer(name: Str) -> Customer {
-  (owner, spare) = (sign_up(name), log_in(name))
-  described = pipeline_json(name, starting_with(examples.slow_sink(), [1, 2]))
-  id = owner.post("/pipelines", described.replace("parse", name)).text_at("id")
-  _ = run_with_watermarks(owner, id, name, watermarks("store", 2, 1))
-  _ = run_with_stages(
-    owner,
-    id,
-    name,
-    `{"stage":"store","service_rate":2,"capacity":9,"high_watermark":8,"low_watermark":3}`,
-  )
-
-  Customer { people: [owner], leavers: [(spare, spare.new_request("POST", "/logout", ""))] }
-}
-
-test "each route keeps customers apart" with scenarios {
-  set_time_limit(5m)
-  access_test.run(with_server, set_up_customer, [:shared("/live.js")])  // It holds no data.
-}
-
-test "no sequence of requests breaks a rule" (seed: request_search.Seed) with scenarios {
-  request_search.run(with_server, seed, set_up_customer)
-}
-
-test "nobody else can tell that Ann has a pipeline" with scenarios {
-  set_time_limit(2m)
-  two_worlds.run(with_server, worlds => {
-    (ann, bo) = (set_up_customer("ann").people[0], set_up_customer("bo").people[0])
-    _ = worlds.secretly(
-      owner: ann,
-      outsiders: [bo, anonymous()],
-      () => ann.post("/pipelines", pipeline_json("secret")),
-    )
-  })
-}
-
-test "nobody else can tell that Ann has added a run to a pipeline" with scenarios {
-  set_time_limit(2m)
-  two_worlds.run(with_server, worlds => {
-    (ann, bo) = (set_up_customer("ann").people[0], set_up_customer("bo").people[0])
-    id = ann.get("/pipelines").text_at("pipelines.0.id")
-    _ = worlds.secretly(
-      owner: ann,
-      outsiders: [bo, anonymous()],
-      () => run_with_watermarks(ann, id, "secret", watermarks("store", 3, 1)),
-    )
-  })
-}
-
-test "an old session needs the password to delete the account" with scenarios {
-  with_server(() => {
-    ann = sign_up("ann")
-    wait(day)
-    expect ann.delete("/me").status() == 403
-    expect ann.call("DELETE", "/me", `{"password":"ann password"}`).status() == 204
-  })
-}
-
-test "deleting an account deletes its pipelines and runs, and nobody else's" with scenarios {
-  with_server(() => {
-    (ann, bo) = (set_up_customer("ann").people[0], set_up_customer("bo").people[0])
-    id = bo.get("/pipelines").text_at("pipelines.0.id")
-    before = when_finished(bo, id).body
-
-    expect ann.delete("/me").status() == 204
-    expect becomes_true(1m, () => scenarios.stored_rows("pipelines").size == 1)
-    expect scenarios.stored_rows("runs").size == 3
-    expect bo.get("/pipelines/{id}").body == before
   })
 }
