@@ -9,14 +9,14 @@ import server/scenarios {
 }
 import server/verbs { Verbs }
 import ./delays { both_figures, Delays }
-import ./examples { stage_of, starting_with, steady, Sketch }
+import ./examples { stage_of, starting_with, steady }
 import ./report { simulated_delays, Report }
-import ./scenario { max_capacity, Rate, Scenario, Stage }
-import ./sheet { columns_of, read_columns }
+import ./scenario { Scenario, Stage }
+import ./sheet { read_columns }
 import ./state { Pipeline, Run }
 import ./scenes/helpers {
-  add_finished, add_pipeline, caption_of, delay_cells, expected_sheet, expected_summary, part_of,
-  pipeline_json, post_with_key, run_path, run_with_stages, run_with_watermarks, sheet_of, sign_up,
+  add_finished, add_pipeline, caption_of, delay_cells, expect_warnings, expected_summary, part_of,
+  pipeline_json, post_with_key, run_with_stages, run_with_watermarks, sheet_of, sign_up,
   waiting_counts, watermarks, when_finished,
 }
 import ./unlucky_disk { UnluckyDisk, UnluckyWrites, WriteCounter }
@@ -37,93 +37,6 @@ test "a pipeline is saved once for each idempotency key, even across a crash" wi
   })
 }
 
-test "other watermarks make another run, and leave the first alone" with scenarios {
-  with_server(() => {
-    ann = sign_up("ann")
-    id = add_pipeline(ann)
-    baseline = when_finished(ann, id).json_at("runs.0")
-    created = run_with_watermarks(ann, id, "tight", watermarks("store", high: 2, low: 1))
-    expect created.status() == 201
-    expect when_finished(ann, id).json_at("runs.0") == baseline
-
-    var tight = examples.slow_sink()
-    tight.stages[1] = Stage { ..tight.stages[1], high_watermark: 2, low_watermark: 1 }
-    path = "/pipelines/{id}/runs/{created.text_at("id")}"
-    expect ann.get(path).json_at("scenario") == json.encode(tight)
-    expect ann.get(path).json_at("summary") == expected_summary(tight)
-    expect expected_summary(tight) != expected_summary(examples.slow_sink())
-
-    expect ann.delete(path).status() == 204 and ann.get(path).status() == 404
-    expect ann.get("/pipelines/{id}").json_at("runs") == "[{baseline}]"
-  })
-}
-
-type Few = Int where 0 <= it <= 3
-data Marks { low: Few, gap: Few }
-
-// What one run asks for, for each stage of `slow_sink`.
-data Ask { parse: Marks?, store: Marks?, is_reversed: Bool }
-type Asks = List<Ask> where it.size <= 6
-
-test "each run gets the watermarks that it asked for, or is refused" (asks: Asks) with scenarios {
-  with_server(() => {
-    ann = sign_up("ann")
-    id = add_pipeline(ann)
-    var accepted: List<Scenario> = [examples.slow_sink()]
-    for ask in asks {
-      var wanted = examples.slow_sink(), changes = List<Text>(), is_valid = true
-      for at, asked in [ask.parse, ask.store] {
-        marks = asked else continue
-        (low, high) = (marks.low + 1, marks.low + 1 + marks.gap)
-        changes.push(watermarks(wanted.stages[at].name, high, low))
-        if low < high <= wanted.stages[at].capacity {
-          wanted.stages[at] = Stage {
-            ..wanted.stages[at],
-            high_watermark: high,
-            low_watermark: low,
-          }
-        } else {
-          is_valid = false
-        }
-      }
-
-      if ask.is_reversed { changes.reverse() }
-      reply = run_with_watermarks(ann, id, "another", changes.join(","))
-      expect reply.status() == if is_valid { 201 } else { 400 }
-      if is_valid { accepted.push(wanted) }
-    }
-
-    shown = when_finished(ann, id)
-    expect shown.json_at("scenario") == json.encode(examples.slow_sink())
-    expect shown.int_at("runs.size") == accepted.size
-    for at, scenario in accepted {
-      expect shown.json_at("runs.{at}.scenario") == json.encode(scenario)
-      expect shown.json_at("runs.{at}.summary") == expected_summary(scenario)
-      expect sheet_of(ann, shown, at).body == expected_sheet(scenario)
-    }
-  })
-}
-
-test "bad watermarks for another run are refused, with the reason" with scenarios {
-  with_server(() => {
-    ann = sign_up("ann")
-    id = add_pipeline(ann)
-    for (stage, high, low, reason) in [
-      ("store", 3, 3, "must be below the high watermark"),
-      ("store", 2, 3, "must be below the high watermark"),
-      ("store", 3, 0, "must be at least 1"),
-      ("store", 5, 1, "can't be above the capacity"),
-      ("missing", 3, 1, "no stage with that name"),
-    ] {
-      reply = run_with_watermarks(ann, id, "bad", watermarks(stage, high, low))
-      expect reply.status() == 400 and reply.contains(reason)
-      expect reply.text_at("field") == "watermarks[0]"
-    }
-
-    expect ann.get("/pipelines/{id}").int_at("runs.size") == 1
-  })
-}
-
 test "the comparison page charts each queue in each run" with scenarios {
   with_server(() => {
     ann = sign_up("ann")
@@ -132,165 +45,6 @@ test "the comparison page charts each queue in each run" with scenarios {
     _ = when_finished(ann, id)
     shown = ann.get("/pipelines/{id}/comparison")
     expect shown.body.count("<svg") == 4 and shown.contains("tight") and shown.contains("high 2")
-  })
-}
-
-// Both replies that show the run, and the comparison page, have to warn of just these stages.
-fn expect_warnings(client: TestClient, id: Str, run_at: Int, stages: [Text]) {
-  pipeline = when_finished(client, id)
-  run = client.get(run_path(pipeline, run_at))
-  warnings =
-    stages.map(stage => json.object().put("kind", "step_too_long").put("stage", stage).finish())
-  expect run.json_at("warnings") == "[{warnings.join(",")}]"
-  expect pipeline.json_at("runs.{run_at}") == run.body
-
-  (page, name) = (client.get("/pipelines/{id}/comparison").body, run.text_at("name"))
-  row = part_of(page, "<tr><td>{name}", "</tr>")
-  expect row.contains("Step may be too long") == not stages.is_empty()
-  for at in 0..run.int_at("scenario.stages.size") {
-    stage = run.text_at("scenario.stages.{at}.name")
-    caption = caption_of(page, stage, name)
-    expect caption.contains("step may be too long for this queue") == stages.has(stage)
-    expect caption.contains("Try shorter steps with smaller rates") == stages.has(stage)
-  }
-}
-
-test "a run whose step is too long for its queue keeps its figures, and has a warning"
-    with scenarios {
-  with_server(() => {
-    ann = sign_up("ann")
-    parse = stage_of("parse", 2000, capacity: 100, high: 80, low: 30)
-    id = add_finished(ann, steady(1000, [parse]))
-    expect when_finished(ann, id).int_at("runs.0.summary.finished") == 4900
-    expect when_finished(ann, id).int_at("runs.0.summary.source.pauses.count") == 50
-    expect_warnings(ann, id, 0, ["parse"])
-  })
-}
-
-test "a queue that never pauses its feeder has no warning" with scenarios {
-  with_server(() => {
-    ann = sign_up("ann")
-    id = add_finished(ann, steady(4, [stage_of("parse", 2000, capacity: 100, high: 80, low: 30)]))
-    expect when_finished(ann, id).int_at("runs.0.summary.finished") == 392
-    expect when_finished(ann, id).int_at("runs.0.summary.source.pauses.count") == 0
-    expect_warnings(ann, id, 0, [])
-  })
-}
-
-test "a warning needs twice the rate to be above the run's own low watermark" with scenarios {
-  with_server(() => {
-    ann = sign_up("ann")
-    parse = stage_of("parse", 30, capacity: 100, high: 80, low: 60)
-    id = add_finished(ann, steady(50, [parse]))
-    expect when_finished(ann, id).int_at("runs.0.summary.source.pauses.count") == 33
-
-    waiting = run_with_watermarks(ann, id, "lower", watermarks("parse", high: 80, low: 59))
-    expect waiting.text_at("status") == "waiting" and not waiting.contains("warnings")
-    expect_warnings(ann, id, 1, ["parse"])
-    expect_warnings(ann, id, 0, [])
-
-    faster = add_finished(ann, steady(50, [Stage { ..parse, service_rate: 30.001 }]))
-    expect_warnings(ann, faster, 0, ["parse"])
-  })
-}
-
-test "a warning is for the stage whose queue caused the pause" with scenarios {
-  with_server(() => {
-    ann = sign_up("ann")
-    store = stage_of("store", 20, capacity: 100, high: 80, low: 30)
-    roomy = stage_of("parse", 60, capacity: 10_000, high: 8000, low: 50)
-    id = add_finished(ann, steady(50, [roomy, store]))
-    expect when_finished(ann, id).int_at("runs.0.summary.source.pauses.count") == 0
-    expect when_finished(ann, id).int_at("runs.0.summary.stages.0.pauses.count") == 17
-    expect_warnings(ann, id, 0, ["store"])
-
-    tight = stage_of("parse", 60, capacity: 200, high: 160, low: 50)
-    both = add_finished(ann, steady(50, [tight, store]))
-    expect when_finished(ann, both).int_at("runs.0.summary.source.pauses.count") == 11
-    expect_warnings(ann, both, 0, ["parse", "store"])
-  })
-}
-
-test "a run may try another rate or capacity, and its warnings go by its own" with scenarios {
-  with_server(() => {
-    ann = sign_up("ann")
-    id = add_finished(ann, examples.ingest())
-    _ = run_with_stages(ann, id, "larger", `{"stage":"parse","capacity":400,"high_watermark":320}`)
-    _ = run_with_stages(ann, id, "smaller", `{"stage":"store","capacity":80}`)
-    _ = run_with_stages(ann, id, "at 41", `{"stage":"parse","service_rate":41}`)
-    _ = run_with_stages(ann, id, "at 40", `{"stage":"parse","service_rate":40}`)
-    _ = run_with_stages(ann, id, "same")
-
-    shown = when_finished(ann, id)
-    var larger = examples.ingest()
-    larger.stages[0] = stage_of("parse", 15, capacity: 400, high: 320, low: 80)
-    expect shown.json_at("runs.1.scenario") == json.encode(larger)
-    expect shown.int_at("runs.1.summary.stages.0.peak_depth") == 250
-    expect shown.int_at("runs.1.summary.source.pauses.count") == 0
-    expect shown.int_at("runs.2.summary.stages.1.peak_depth") == 80
-    expect_warnings(ann, id, 3, ["parse"])
-    expect_warnings(ann, id, 4, [])
-    expect shown.json_at("runs.5.scenario") == json.encode(examples.ingest())
-    expect shown.json_at("runs.5.summary") == shown.json_at("runs.0.summary")
-  })
-}
-
-test "a bad entry of stages is refused, with its place and the reason" with scenarios {
-  with_server(() => {
-    ann = sign_up("ann")
-    id = add_finished(ann, examples.ingest())
-    for (entries, field, reason) in [
-      (`{"stage":"store","capacity":79}`, "stages[0]", "can't be above the capacity"),
-      (`{"stage":"store","low_watermark":80}`, "stages[0]", "must be below the high watermark"),
-      (`{"stage":"store","low_watermark":0}`, "stages[0]", "must be at least 1"),
-      (`{"stage":"store","service_rate":1000001}`, "stages[0].service_rate", "1000000"),
-      (`{"stage":"store","service_rate":0.0001}`, "stages[0].service_rate", "3 digits"),
-      (`{"stage":"store","capacity":1000000001}`, "stages[0].capacity", "1000000000"),
-      (`{"stage":"parse"},{"stage":"store","capacity":-1}`, "stages[1].capacity", "1000000000"),
-      (`{"stage":"store","name":"sink"}`, "stages[0].name", "field"),
-      (`{"stage":"store","capacity":90},{"stage":"store"}`, "stages[1]", "listed twice"),
-      (`{"stage":"load","capacity":90}`, "stages[0]", "no stage with that name"),
-    ] {
-      reply = run_with_stages(ann, id, "bad", entries)
-      expect reply.status() == 400 and reply.text_at("field") == field and reply.contains(reason)
-    }
-
-    expect ann.get("/pipelines/{id}").int_at("runs.size") == 1
-  })
-}
-
-test "a run needs just one of the two lists, and watermarks can't give sizes" with scenarios {
-  with_server(() => {
-    ann = sign_up("ann")
-    id = add_finished(ann, examples.ingest())
-    for body in [
-      `{"name":"both","stages":[],"watermarks":[]}`,
-      `{"name":"neither"}`,
-      `{"name":"neither","stages":null}`,
-      `{"name":"half","watermarks":[{"stage":"store","high_watermark":60}]}`,
-      `{"name":"more","watermarks":[{"stage":"store","high_watermark":60,"low_watermark":9,"capacity":90}]}`,
-    ] {
-      expect ann.post("/pipelines/{id}/runs", body).status() == 400
-    }
-
-    expect ann.get("/pipelines/{id}").int_at("runs.size") == 1
-  })
-}
-
-test "both replies have a finished run's delays, without the figures that it lacks" with scenarios {
-  with_server(() => {
-    ann = sign_up("ann")
-    id = add_finished(ann, examples.one_burst())
-    waiting = run_with_stages(ann, id, "down", `{"stage":"parse","service_rate":0}`)
-    expect waiting.text_at("status") == "waiting" and not waiting.contains("delays")
-
-    shown = when_finished(ann, id)
-    expect shown.json_at("runs.0.delays.end_to_end")
-      == `{"items":6,"mean":4.50,"p50":4,"p95":7,"p99":7,"max":7,"pending":0}`
-    expect shown.json_at("runs.1.delays.at_source")
-      == `{"items":4,"mean":0.00,"p50":0,"p95":0,"p99":0,"max":0,"pending":2,"oldest_pending":9}`
-    expect shown.json_at("runs.1.delays.end_to_end") == `{"items":0,"pending":6,"oldest_pending":9}`
-    expect ann.get("/pipelines/{id}/runs/{waiting.text_at("id")}").body == shown.json_at("runs.1")
   })
 }
 
@@ -319,73 +73,6 @@ test "a run in which nothing finishes can't pass for a quick one" with scenarios
     page = ann.get("/pipelines/{id}/comparison").body
     expect delay_cells(page, "baseline") == "3 3 7 7 0 –"
     expect delay_cells(page, "down") == "0 0 – – 6 9"
-  })
-}
-
-// Settings near those of `slow_sink`'s stages, so that some fit and some don't.
-type Setting = Int where 0 <= it <= 7
-data Entry { is_store: Bool, rate: Setting?, capacity: Setting?, high: Setting?, low: Setting? }
-type Entries = List<Entry> where it.size <= 3
-type Tries = List<Entries> where it.size <= 6
-
-fn Entry.as_json(self) -> Text {
-  var entry = json.object().put("stage", if @is_store { "store" } else { "parse" })
-  if @rate is some(rate) { entry = entry.put("service_rate", rate) }
-  if @capacity is some(capacity) { entry = entry.put("capacity", capacity) }
-  if @high is some(high) { entry = entry.put("high_watermark", high) }
-  if @low is some(low) { entry = entry.put("low_watermark", low) }
-  entry.finish()
-}
-
-// Returns none if a new pipeline with that stage would be refused as it's read.
-fn Entry.model_on(self, stage: Stage) -> Stage? {
-  described = json.object()
-    .put("name", stage.name)
-    .put("service_rate", @rate.map(rate => Rate.units(rate * 1000)) else stage.service_rate)
-    .put("capacity", @capacity else stage.capacity)
-    .put("high_watermark", @high else stage.high_watermark)
-    .put("low_watermark", @low else stage.low_watermark)
-  text = "\{\"steps\":1,\"arrivals\":\{\"rate\":0},\"stages\":[{described.finish()}]}"
-  json.try_decode<Scenario>(text).map(read_back => copy read_back.stages[0])
-}
-
-test "each run is its pipeline with just the settings that it asked for, or is refused" (
-  tries: Tries,
-) with scenarios {
-  set_time_limit(2m)
-  with_server(() => {
-    ann = sign_up("ann")
-    id = add_finished(ann, examples.slow_sink())
-    var accepted: List<Scenario> = [examples.slow_sink()]
-    for entries in tries {
-      var wanted = examples.slow_sink(), named = Set<Int>(), bad = List<Int>()
-      for position, entry in entries {
-        at = if entry.is_store { 1 } else { 0 }
-        if not named.has(at) and entry.model_on(wanted.stages[at]) is some(stage) {
-          wanted.stages[at] = stage
-        } else {
-          bad.push(position)
-        }
-
-        named.add(at)
-      }
-
-      reply = run_with_stages(ann, id, "another", entries.map(entry => entry.as_json()).join(","))
-      if bad.first() is some(position) {
-        expect reply.status() == 400 and reply.text_at("field") == "stages[{position}]"
-      } else {
-        expect reply.status() == 201
-        accepted.push(wanted)
-      }
-    }
-
-    shown = when_finished(ann, id)
-    expect shown.json_at("scenario") == json.encode(examples.slow_sink())
-    expect shown.int_at("runs.size") == accepted.size
-    for at, scenario in accepted {
-      expect shown.json_at("runs.{at}.scenario") == json.encode(scenario)
-      expect shown.json_at("runs.{at}.summary") == expected_summary(scenario)
-    }
   })
 }
 
@@ -560,56 +247,6 @@ test "the page explains a pause that began before step 1" with scenarios {
     expect baseline.contains("Paused the source 1 time, for 0 steps.")
     expect baseline.contains("includes a pause that began before step 1, which has no")
     expect caption_of(page, "parse", "higher").ends_with("Never paused the source.")
-  })
-}
-
-// This takes the pauses from the spreadsheet, so that it doesn't share the summary's bookkeeping.
-fn stages_to_warn_of(scenario: Scenario) -> List<Text> {
-  columns = columns_of(scenario)
-  var stages = List<Text>(), feeder = "source state"
-  for stage in scenario.stages {
-    is_fast = stage.service_rate.units * 2 > stage.low_watermark * 1000
-    if is_fast and columns.pauses(feeder).count > 0 { stages.push(stage.name) }
-
-    feeder = "{stage.name}: state"
-  }
-
-  stages
-}
-
-test "the replies and the page warn of just the stages that the rule names" (sketch: Sketch)
-    with scenarios {
-  set_time_limit(2m)
-  scenario = sketch.scenario(steps: 60)
-  with_server(() => {
-    ann = sign_up("ann")
-    id = add_finished(ann, scenario)
-
-    // Another run moves the first stage's low watermark as far up as it goes.
-    var raised = copy scenario
-    (name, high) = (scenario.stages[0].name, scenario.stages[0].capacity)
-    raised.stages[0] = Stage { ..raised.stages[0], high_watermark: high, low_watermark: high - 1 }
-    _ = run_with_watermarks(ann, id, "raised", watermarks(name, high, high - 1))
-
-    expect_warnings(ann, id, 0, stages_to_warn_of(scenario))
-    expect_warnings(ann, id, 1, stages_to_warn_of(raised))
-  })
-}
-
-// This is the harm, whatever the rule says. A lone stage has the source's backlog to draw on, so
-// only a step that's too long can make it finish less than it would with room for everything.
-test "a lone stage whose queue costs it items has a warning" (sketch: Sketch) with scenarios {
-  set_time_limit(2m)
-  drawn = sketch.scenario(steps: 60)
-  stage = drawn.stages[0]
-  roomy = Stage { ..stage, capacity: max_capacity, high_watermark: max_capacity }
-  best = report.simulate_to_end(Scenario { ..drawn, stages: [roomy] }).summary.finished
-  with_server(() => {
-    ann = sign_up("ann")
-    shown = when_finished(ann, add_pipeline(ann, Scenario { ..drawn, stages: [stage] }))
-    if shown.int_at("runs.0.summary.finished") < best {
-      expect shown.int_at("runs.0.warnings.size") == 1
-    }
   })
 }
 

@@ -99,3 +99,23 @@ pub fn delay_cells(page: Str, run: Str) -> Text {
   cells = part_of(page, "<tr><td>{run}</td>", "</tr>").split_text("</td>").list()
   cells[6..12].map(cell => cell.trim_prefix("<td>")).join(" ")
 }
+
+// Both replies that show the run, and the comparison page, have to warn of just these stages.
+pub fn expect_warnings(client: TestClient, id: Str, run_at: Int, stages: [Text]) {
+  pipeline = when_finished(client, id)
+  run = client.get(run_path(pipeline, run_at))
+  warnings =
+    stages.map(stage => json.object().put("kind", "step_too_long").put("stage", stage).finish())
+  expect run.json_at("warnings") == "[{warnings.join(",")}]"
+  expect pipeline.json_at("runs.{run_at}") == run.body
+
+  (page, name) = (client.get("/pipelines/{id}/comparison").body, run.text_at("name"))
+  row = part_of(page, "<tr><td>{name}", "</tr>")
+  expect row.contains("Step may be too long") == not stages.is_empty()
+  for at in 0..run.int_at("scenario.stages.size") {
+    stage = run.text_at("scenario.stages.{at}.name")
+    caption = caption_of(page, stage, name)
+    expect caption.contains("step may be too long for this queue") == stages.has(stage)
+    expect caption.contains("Try shorter steps with smaller rates") == stages.has(stage)
+  }
+}
