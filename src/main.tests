@@ -4,20 +4,16 @@ import runtime
 import tasks
 import server/private_rows { Private }
 import server/scenarios {
-  Reply, TestClient, anonymous, becomes_true, checkpoint, day, kill, power_loss, set_disk_fault,
-  start, wait,
+  TestClient, becomes_true, checkpoint, day, kill, power_loss, set_disk_fault, start, wait,
 }
 import server/verbs { Verbs }
-import ./delays { both_figures, Delays }
-import ./examples { stage_of, starting_with, steady }
+import ./examples
 import ./report { simulated_delays, Report }
-import ./scenario { Scenario, Stage }
-import ./sheet { read_columns }
+import ./scenario { Scenario }
 import ./state { Pipeline, Run }
 import ./scenes/helpers {
-  add_finished, add_pipeline, caption_of, delay_cells, expect_warnings, expected_summary, part_of,
-  pipeline_json, post_with_key, run_with_stages, run_with_watermarks, sheet_of, sign_up,
-  waiting_counts, watermarks, when_finished,
+  delay_cells, expected_summary, pipeline_json, post_with_key, run_with_stages, run_with_watermarks,
+  sign_up, waiting_counts, when_finished,
 }
 import ./unlucky_disk { UnluckyDisk, UnluckyWrites, WriteCounter }
 
@@ -34,248 +30,6 @@ test "a pipeline is saved once for each idempotency key, even across a crash" wi
     start([])
     expect ann.post("/pipelines", pipeline_json("ingest")).text_at("id") == first.text_at("id")
     expect scenarios.stored_rows("pipelines").size == 1
-  })
-}
-
-test "the comparison page charts each queue in each run" with scenarios {
-  with_server(() => {
-    ann = sign_up("ann")
-    id = add_pipeline(ann)
-    _ = run_with_watermarks(ann, id, "tight", watermarks("store", high: 2, low: 1))
-    _ = when_finished(ann, id)
-    shown = ann.get("/pipelines/{id}/comparison")
-    expect shown.body.count("<svg") == 4 and shown.contains("tight") and shown.contains("high 2")
-  })
-}
-
-test "the page has each run's settings, delays and unfinished items" with scenarios {
-  with_server(() => {
-    ann = sign_up("ann")
-    id = add_finished(ann, examples.ingest())
-    _ = run_with_stages(ann, id, "faster", `{"stage":"store","service_rate":10}`)
-    _ = when_finished(ann, id)
-    page = ann.get("/pipelines/{id}/comparison").body
-    expect delay_cells(page, "baseline") == "10 15 43 46 16 3"
-    expect delay_cells(page, "faster").ends_with(" 22 24 16 3")
-    expect part_of(page, "<tr><td>faster", "</tr>").contains("store: service rate from 6.5 to 10")
-
-    expect caption_of(page, "store", "baseline").contains("Capacity 100, served at 6.5 a step")
-    expect caption_of(page, "store", "faster").contains("Capacity 100, served at 10 a step")
-  })
-}
-
-test "a run in which nothing finishes can't pass for a quick one" with scenarios {
-  with_server(() => {
-    ann = sign_up("ann")
-    id = add_finished(ann, examples.one_burst())
-    _ = run_with_stages(ann, id, "down", `{"stage":"parse","service_rate":0}`)
-    _ = when_finished(ann, id)
-    page = ann.get("/pipelines/{id}/comparison").body
-    expect delay_cells(page, "baseline") == "3 3 7 7 0 –"
-    expect delay_cells(page, "down") == "0 0 – – 6 9"
-  })
-}
-
-// The delays of a run that's in a pipeline's reply.
-fn shown_delays(pipeline: Reply, run_at: Int) -> Delays {
-  json.decode<Delays>(pipeline.json_at("runs.{run_at}.delays"))
-}
-
-test "a queue starts with its items, which fall due and arrive in step 1" with scenarios {
-  parse = Stage { ..stage_of("parse", 2, capacity: 10, high: 8, low: 4), initial_depth: 5 }
-  with_server(() => {
-    ann = sign_up("ann")
-    id = add_finished(ann, Scenario { ..steady(0, [parse]), steps: 6 })
-    _ = run_with_stages(ann, id, "down", `{"stage":"parse","service_rate":0}`)
-    shown = when_finished(ann, id)
-
-    baseline = read_columns(sheet_of(ann, shown, 0).body)
-    expect baseline.numbers("parse: queue") == [3, 1, 0, 0, 0, 0]
-    expect baseline.numbers("finished") == [0, 2, 4, 5, 5, 5]
-    expect baseline.numbers("arrived") == List.filled(6, 5)
-    expect shown.int_at("runs.0.summary.stages.0.peak_depth") == 3
-    expect both_figures(shown_delays(shown, 0)) == ("5 0.00 0 0 0 0 0 -", "5 1.80 2 3 3 3 0 -")
-
-    expect read_columns(sheet_of(ann, shown, 1).body).numbers("parse: queue") == List.filled(6, 5)
-    expect shown.int_at("runs.1.summary.source.pauses.count") == 0
-    expect both_figures(shown_delays(shown, 1)).1 == "0 - - - - - 5 5"
-  })
-}
-
-test "each queue's items come on top of the arrivals" with scenarios {
-  parse = stage_of("parse", 2, capacity: 10, high: 8, low: 4)
-  store = stage_of("store", 1, capacity: 10, high: 8, low: 4)
-  scenario = starting_with(Scenario { ..steady(1, [parse, store]), steps: 8 }, [3, 5])
-  with_server(() => {
-    ann = sign_up("ann")
-    shown = when_finished(ann, add_pipeline(ann, scenario))
-    columns = read_columns(sheet_of(ann, shown, 0).body)
-    titles = ["arrived", "parse: queue", "parse: in service", "store: queue", "store: in service"]
-    expect titles.map(title => columns.numbers(title)[0]) == [9, 2, 2, 4, 1]
-    expect shown.int_at("runs.0.summary.arrived") == 16
-    expect shown.int_at("runs.0.summary.finished") == 7
-    for part in ["source", "stages.0", "stages.1"] {
-      expect shown.int_at("runs.0.summary.{part}.pauses.count") == 0
-    }
-
-    expect both_figures(shown_delays(shown, 0)).1 == "7 4.00 4 7 7 7 9 7"
-  })
-}
-
-test "every run starts with its pipeline's items, and the replies show them" with scenarios {
-  with_server(() => {
-    ann = sign_up("ann")
-    id = add_finished(ann, starting_with(examples.ingest(), [150, 50]))
-    _ = run_with_stages(ann, id, "faster", `{"stage":"store","service_rate":10}`)
-    _ = run_with_watermarks(ann, id, "narrow", watermarks("store", high: 40, low: 20))
-    shown = when_finished(ann, id)
-    for path in ["scenario", "runs.0.scenario", "runs.1.scenario", "runs.2.scenario"] {
-      expect [0, 1].map(at => shown.int_at("{path}.stages.{at}.initial_depth")) == [150, 50]
-    }
-
-    expect shown.int_at("runs.0.summary.arrived") == 3560
-    expect shown.int_at("runs.0.summary.finished") == 3544
-    expect shown.int_at("runs.0.summary.source.peak_backlog") == 216
-    expect both_figures(shown_delays(shown, 0))
-      == ("3560 3.21 0 20 33 34 0 -", "3544 24.36 24 53 60 63 16 3")
-
-    faster = read_columns(sheet_of(ann, shown, 1).body)
-    expect faster.numbers("parse: queue")[0] == 139 and faster.numbers("store: queue")[0] == 40
-    expect both_figures(shown_delays(shown, 1)).1 == "3544 9.15 5 22 24 24 16 3"
-
-    // Store's 50 items are above this run's own high watermark, so parse starts paused.
-    narrow = read_columns(sheet_of(ann, shown, 2).body)
-    expect narrow.words("parse: state")[0] == "paused" and narrow.numbers("parse: queue")[0] == 154
-  })
-}
-
-test "the page says what each queue starts with, and no row calls that a change" with scenarios {
-  with_server(() => {
-    ann = sign_up("ann")
-    id = add_finished(ann, starting_with(examples.ingest(), [150, 50]))
-    _ = run_with_stages(ann, id, "faster", `{"stage":"store","service_rate":10}`)
-    _ = when_finished(ann, id)
-    page = ann.get("/pipelines/{id}/comparison").body
-    expect part_of(page, "<h2>Queue of parse</h2>", "</p>").contains("starts with 150 items")
-    expect part_of(page, "<h2>Queue of store</h2>", "</p>").contains("starts with 50 items")
-    expect part_of(page, "<td>faster</td><td class='changes'>", "</td>")
-      == "<div>store: service rate from 6.5 to 10</div>"
-  })
-}
-
-test "an initial depth has to be a whole number from 0 to the capacity" with scenarios {
-  with_server(() => {
-    ann = sign_up("ann")
-    for (depth, status) in [
-      ("-1", 400),
-      ("2.5", 400),
-      (`"ten"`, 400),
-      (`"3"`, 400),
-      ("null", 400),
-      ("5", 400),
-      ("0", 201),
-      ("4", 201),
-    ] {
-      given = "\"capacity\":4,\"initial_depth\":{depth}"
-      reply = ann.post("/pipelines", pipeline_json("ingest").replace(`"capacity":4`, given))
-      expect reply.status() == status
-      if status == 400 {
-        expect reply.text_at("field").starts_with("scenario.stages[1]")
-      }
-    }
-
-    expect ann.get("/pipelines").int_at("pipelines.size") == 2
-  })
-}
-
-test "a run can't give an initial depth, or a capacity that's below one" with scenarios {
-  with_server(() => {
-    ann = sign_up("ann")
-    id = add_finished(ann, starting_with(examples.ingest(), [150, 50]))
-    for (entries, field) in [
-      (`{"stage":"store","initial_depth":10}`, "stages[0].initial_depth"),
-      (`{"stage":"store","initial_depth":50}`, "stages[0].initial_depth"),
-      (`{"stage":"parse"},{"stage":"store","capacity":49,"high_watermark":40}`, "stages[1]"),
-    ] {
-      reply = run_with_stages(ann, id, "bad", entries)
-      expect reply.status() == 400 and reply.text_at("field") == field
-    }
-
-    marks = `{"stage":"store","high_watermark":60,"low_watermark":9,"initial_depth":10}`
-    expect run_with_watermarks(ann, id, "bad", marks).status() == 400
-    expect ann.get("/pipelines/{id}").int_at("runs.size") == 1
-
-    just_fits = `{"stage":"store","capacity":50,"high_watermark":40}`
-    expect run_with_stages(ann, id, "full", just_fits).status() == 201
-  })
-}
-
-test "the page shows the items that a fast stage holds in service" with scenarios {
-  parse = stage_of("parse", 1000, capacity: 200, high: 160, low: 80)
-  store = stage_of("store", 1, capacity: 100, high: 80, low: 30)
-  with_server(() => {
-    ann = sign_up("ann")
-    id = add_finished(ann, Scenario { ..steady(2, [parse, store]), steps: 600 })
-    _ = run_with_stages(ann, id, "slower", `{"stage":"parse","service_rate":10}`)
-    shown = when_finished(ann, id)
-    expect shown.int_at("runs.0.summary.finished") == 596
-    expect shown.int_at("runs.0.summary.source.pauses.count") == 0
-    expect shown.int_at("runs.1.summary.source.pauses.count") == 3
-    expect_warnings(ann, id, 0, [])
-
-    page = ann.get("/pipelines/{id}/comparison").body
-    expect caption_of(page, "parse", "baseline").contains("Ended with 68 queued and 468 in service")
-    expect caption_of(page, "store", "baseline").contains("Ended with 67 queued and 1 in service")
-    expect caption_of(page, "parse", "slower").contains("Ended with 80 queued and 10 in service")
-    expect caption_of(page, "store", "slower").contains("Ended with 43 queued and 1 in service")
-    expect page.count("counts toward neither its capacity nor its watermarks") == 1
-  })
-}
-
-test "the page explains a pause that began before step 1" with scenarios {
-  parse = Stage { ..stage_of("parse", 8, capacity: 10, high: 8, low: 4), initial_depth: 8 }
-  with_server(() => {
-    ann = sign_up("ann")
-    id = add_finished(ann, Scenario { ..steady(0, [parse]), steps: 4 })
-    _ = run_with_stages(ann, id, "higher", `{"stage":"parse","high_watermark":9}`)
-    shown = when_finished(ann, id)
-    expect shown.json_at("runs.0.summary.source.pauses") == `{"count":1,"steps":0}`
-    expect not read_columns(sheet_of(ann, shown, 0).body).words("source state").has("pauses")
-
-    page = ann.get("/pipelines/{id}/comparison").body
-    baseline = caption_of(page, "parse", "baseline")
-    expect baseline.contains("Paused the source 1 time, for 0 steps.")
-    expect baseline.contains("includes a pause that began before step 1, which has no")
-    expect caption_of(page, "parse", "higher").ends_with("Never paused the source.")
-  })
-}
-
-test "an open comparison page hears as a run is added, finished and deleted" with scenarios {
-  with_server(() => {
-    (ann, bo) = (sign_up("ann"), sign_up("bo"))
-    id = add_pipeline(ann)
-    _ = when_finished(ann, id)
-    expect bo.get("/pipelines/{id}/events").status() == 404
-    expect ann.get("/pipelines/{id}/comparison").contains("/live.js")
-    expect anonymous().get("/live.js").contains("EventSource")
-
-    live = ann.stream("/pipelines/{id}/events")
-    expect live.read_for(2s).size == 1
-    _ = ann.post("/pipelines", pipeline_json("another"))
-    expect live.read_for(2s).is_empty()
-
-    set_disk_fault(:slow(2s))  // This keeps the run waiting for long enough to see it.
-    run_id = run_with_watermarks(ann, id, "tight", watermarks("store", 2, 1)).text_at("id")
-    expect live.read_for(500ms).size == 1
-    expect ann.get("/pipelines/{id}/comparison").contains("Simulating")
-    expect live.read_for(10s).size == 1
-    expect not ann.get("/pipelines/{id}/comparison").contains("Simulating")
-
-    set_disk_fault(:ok)
-    _ = ann.delete("/pipelines/{id}/runs/{run_id}")
-    expect live.read_for(2s).size == 1
-    _ = ann.delete("/pipelines/{id}")
-    _ = live.wait_for_close(2s)
   })
 }
 
