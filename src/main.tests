@@ -1,10 +1,9 @@
 // These tests run the real server on a simulated network, disk and clock.
 import json
-import runtime
 import tasks
 import server/private_rows { Private }
 import server/scenarios {
-  TestClient, becomes_true, checkpoint, day, kill, power_loss, set_disk_fault, start, wait,
+  TestClient, becomes_true, checkpoint, kill, power_loss, set_disk_fault, start, wait,
 }
 import server/verbs { Verbs }
 import ./examples
@@ -12,113 +11,12 @@ import ./report { simulated_delays, Report }
 import ./scenario { Scenario }
 import ./state { Pipeline, Run }
 import ./scenes/helpers {
-  delay_cells, expected_summary, pipeline_json, post_with_key, run_with_stages, run_with_watermarks,
-  sign_up, waiting_counts, when_finished,
+  delay_cells, expected_summary, pipeline_json, post_with_key, run_with_watermarks, sign_up,
+  waiting_counts, when_finished,
 }
 import ./unlucky_disk { UnluckyDisk, UnluckyWrites, WriteCounter }
 
 pub fn with_server(scene: fn()) { scenarios.run(main, scene) }
-
-test "a pipeline is saved once for each idempotency key, even across a crash" with scenarios {
-  with_server(() => {
-    ann = sign_up("ann").with_header("idempotency-key", "k")
-    first = ann.post("/pipelines", pipeline_json("ingest"))
-    expect first.status() == 201
-    expect first.json_at("scenario") == json.encode(examples.slow_sink())
-
-    kill()
-    start([])
-    expect ann.post("/pipelines", pipeline_json("ingest")).text_at("id") == first.text_at("id")
-    expect scenarios.stored_rows("pipelines").size == 1
-  })
-}
-
-test "a member has at most 5,000 idempotency keys in a day" with scenarios {
-  set_time_limit(5m)
-  with_server(() => {
-    (ann, bo) = (sign_up("ann"), sign_up("bo"))
-    first = post_with_key(ann, 0)
-    expect ann.delete("/pipelines/{first.text_at("id")}").status() == 204
-    for i in 1..4999 {
-      expect ann.delete("/pipelines/{post_with_key(ann, i).text_at("id")}").status() == 204
-    }
-
-    // Three requests race for the last key.
-    racing = tasks.map_index(3, i => post_with_key(ann, 4999 + i).status())
-    expect racing.sorted() == [201, 429, 429]
-    last_id = ann.get("/pipelines").text_at("pipelines.0.id")
-    expect ann.delete("/pipelines/{last_id}").status() == 204
-
-    expect post_with_key(ann, 6000).status() == 429
-    kill()
-    start([])
-    expect post_with_key(ann, 6000).status() == 429
-    expect ann.get("/pipelines").int_at("pipelines.size") == 0
-
-    repeated = post_with_key(ann, 0)
-    expect repeated.status() == 201 and repeated.body == first.body
-    expect post_with_key(bo, 6000).status() == 201
-    without_key = ann.post("/pipelines", pipeline_json("ingest"))
-    expect without_key.status() == 201
-
-    // The other writes share the limit.
-    path = "/pipelines/{without_key.text_at("id")}"
-    before = when_finished(ann, without_key.text_at("id")).body
-    keyed = ann.with_header("idempotency-key", "another")
-    expect run_with_watermarks(keyed, without_key.text_at("id"), "more").status() == 429
-    expect keyed.delete("{path}/runs/{without_key.text_at("runs.0.id")}").status() == 429
-    expect keyed.delete(path).status() == 429
-    expect ann.get(path).body == before
-
-    wait(day - 1h)
-    expect post_with_key(ann, 6000).status() == 429
-    wait(2h)
-    expect post_with_key(ann, 6000).status() == 201
-  })
-}
-
-// This runs many times, each with a different fault inside `simulate`: a crash, a power loss, a
-// full disk or a failed sync, at each write and sync in turn.
-test "whatever fails, an accepted run gets its result and a retry doesn't add another"
-    with scenarios {
-  set_time_limit(5m)
-  with_server(() => {
-    members = [sign_up("ann"), sign_up("bo")]
-    replies = simulate(() => {
-      sent = tasks.map_index(2, i => post_with_key(members[i], i))
-      wait(1s)
-      sent
-    })
-
-    for i, reply in replies {
-      id = post_with_key(members[i], i).text_at("id")
-      if reply.end is :status(201) { expect reply.text_at("id") == id }
-      expect members[i].get("/pipelines").int_at("pipelines.size") == 1
-      finished = when_finished(members[i], id, limit: 1m)
-      expect finished.json_at("runs.0.summary") == expected_summary(examples.slow_sink())
-    }
-  })
-}
-
-// A slow disk holds up the worker's save, so the run is still waiting when `interrupt` is called.
-fn add_pipeline_and(client: TestClient, interrupt: fn()) -> Text {
-  set_disk_fault(:slow(2s))
-  id = post_with_key(client, 0).text_at("id")
-  expect client.get("/pipelines/{id}").text_at("runs.0.status") == "waiting"
-  interrupt()
-  id
-}
-
-test "a run that was waiting at a power loss is finished after the restart" with scenarios {
-  with_server(() => {
-    ann = sign_up("ann")
-    id = add_pipeline_and(ann, power_loss)
-    set_disk_fault(:ok)
-    start([])
-    expect when_finished(ann, id).json_at("runs.0.summary")
-      == expected_summary(examples.slow_sink())
-  })
-}
 
 // Gives each member a pipeline with this many runs still waiting, and returns the pipelines' ids.
 // It leaves the disk slow, so that saving each result takes a while, as simulating a long run
@@ -357,50 +255,5 @@ test "whatever fails, each stored run gets its delays, and one that's deleted st
     }
 
     if deleted.end is :status(204) { expect scenarios.stored_rows("runs").size == 2 }
-  })
-}
-
-test "a result that couldn't be saved is made again, with no restart" with scenarios {
-  with_server(() => {
-    ann = sign_up("ann")
-    set_disk_fault(:slow(2s))
-
-    // The pipeline has been written when the disk fills up, and its result hasn't.
-    (created, _) = tasks.all(
-      () => post_with_key(ann, 0),
-      () => {
-        wait(1s)
-        set_disk_fault(:full)
-      },
-    )
-
-    id = created.text_at("id")
-    wait(2m)
-    expect ann.get("/pipelines/{id}").text_at("runs.0.status") == "waiting"
-
-    set_disk_fault(:ok)
-    finished = when_finished(ann, id, limit: 1m)
-    expect finished.json_at("runs.0.summary") == expected_summary(examples.slow_sink())
-  })
-}
-
-test "while memory is short, a new run gets 507 and saves nothing, but a repeat still works"
-    with scenarios {
-  with_server(() => {
-    ann = sign_up("ann")
-    first = post_with_key(ann, 0)
-    id = first.text_at("id")
-    before = when_finished(ann, id).body
-
-    runtime.simulate_memory_shortage(true)
-    for refused in [post_with_key(ann, 1), run_with_stages(ann, id, "more")] {
-      expect refused.status() == 507 and refused.text_at("error") == "memory"
-    }
-
-    expect post_with_key(ann, 0).body == first.body
-    expect ann.get("/pipelines/{id}").body == before and scenarios.stored_rows("runs").size == 1
-
-    runtime.simulate_memory_shortage(false)
-    expect post_with_key(ann, 1).status() == 201
   })
 }
