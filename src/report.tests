@@ -2,6 +2,7 @@ import tasks
 import ./delays { both_figures }
 import ./examples { largest_scale, stage_of, Sketch }
 import ./scenario { max_bursts, max_capacity, max_steps, Arrivals, Burst, Stage }
+import ./warnings
 
 // simulation.tests shows these ten steps one by one.
 test "a summary has the peaks, means and pauses" {
@@ -160,4 +161,19 @@ test "a report is the same however much memory there is to make it in" (sketch: 
   scenario = sketch.scenario(steps: each(1, 3, 4, 99, 1100), scale: each(1, largest_scale))
   wide = Focus { is_wide: true }
   expect simulate_to_end(scenario, wide, wide) == simulate_to_end(scenario)
+}
+
+test "delays of thousands of steps are exact, whether memory is plentiful or short" {
+  burst = Burst { start: 6000, length: 3000, extra_rate: 80 }
+  stages: List<Stage> = [
+    stage_of("parse", 200, capacity: 10_000, high: 8000, low: 2000),
+    stage_of("enrich", 90, capacity: 5000, high: 4000, low: 1000),
+    stage_of("store", 60, capacity: 2000, high: 1600, low: 400),
+  ]
+  scenario = Scenario { steps: 36_000, arrivals: Arrivals { rate: 40, bursts: [burst] }, stages }
+  focus = Focus { is_wide: each(true, false) }
+  found = simulate_to_end(scenario, focus, focus)
+  expect warnings.for_run(scenario, found.summary).is_empty()
+  expect found.delays.map(both_figures)
+    == some(("1680000 575.56 0 2488 2768 2881 0 -", "1679760 648.95 6 2656 2936 3006 240 5"))
 }

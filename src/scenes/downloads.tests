@@ -1,6 +1,6 @@
 // Downloading a run's spreadsheet. sheet.tests checks what's in its rows.
 import server/scenarios { TestClient, anonymous, wait }
-import /src/examples
+import /src/examples { stage_of, steady }
 import /src/main { with_server }
 import /src/scenario { Scenario, Stage }
 import ./helpers {
@@ -67,5 +67,19 @@ test "each member has one long download at a time" with scenarios {
     scenarios.close("stalled")
     wait(1s)
     expect ann.get(anns).status() == 200
+  })
+}
+
+test "a stage's name is quoted in the sheet's header" with scenarios {
+  stage = stage_of(`a,"b"`, 1, capacity: 10, high: 8, low: 4)
+  with_server(() => {
+    ann = sign_up("ann")
+    id = add_pipeline(ann, Scenario { ..steady(1, [stage]), steps: 3 })
+    body = sheet_of(ann, when_finished(ann, id), 0).body
+    titles = `"a,""b"": queue","a,""b"": in service","a,""b"": state"`
+    expect body.starts_with(
+      "\u{feff}step,source backlog,source state,arrived,{titles},finished\r\n"
+    )
+    expect body.ends_with("\r\n3,0,running,3,1,1,running,1\r\n")
   })
 }

@@ -5,8 +5,8 @@ import server/scenarios { Reply, TestClient, checkpoint, kill, start, wait }
 import /src/examples
 import /src/main { with_server }
 import ./helpers {
-  add_pipeline, expected_summary, pipeline_json, post_with_key, run_with_watermarks, sign_up,
-  watermarks, when_finished,
+  add_pipeline, expected_summary, pipeline_json, post_with_key, run_path, run_with_stages,
+  run_with_watermarks, sign_up, watermarks, when_finished,
 }
 
 test "pipelines are listed, shown and deleted" with scenarios {
@@ -198,5 +198,46 @@ test "a scenario is accepted at each limit, and refused just past it" with scena
       described = sized_json(stages, bursts, rate, capacity, name_size)
       expect ann.post("/pipelines", described).status() == status
     }
+  })
+}
+
+test "a pipeline still works once all of its runs are deleted" with scenarios {
+  with_server(() => {
+    ann = sign_up("ann")
+    id = add_pipeline(ann, examples.ingest())
+    _ = run_with_stages(ann, id, "baseline", `{"stage":"store","service_rate":10}`)
+    before = when_finished(ann, id)
+    for at in 0..2 { expect ann.delete(run_path(before, at)).status() == 204 }
+    expect ann.get("/pipelines/{id}").json_at("runs") == "[]"
+
+    page = ann.get("/pipelines/{id}/comparison")
+    expect page.status() == 200 and not page.body.contains("<svg")
+    expect page.contains("Queue of parse") and page.contains("Queue of store")
+
+    _ = run_with_stages(ann, id, "again")
+    after = when_finished(ann, id)
+    expect after.json_at("runs.0.summary") == before.json_at("runs.0.summary")
+    expect after.int_at("runs.0.summary.finished") == 3344
+    expect after.int_at("runs.0.delays.end_to_end.p95") == 43
+  })
+}
+
+test "a pipeline's 51st run and a member's 201st pipeline get 409, and aren't saved"
+    with scenarios {
+  set_time_limit(2m)
+  with_server(() => {
+    ann = sign_up("ann")
+    id = add_pipeline(ann)
+    for _ in 2..=50 { expect run_with_stages(ann, id, "more").status() == 201 }
+    run = run_with_stages(ann, id, "more")
+    expect run.status() == 409
+    expect run.text_at("message") == "This pipeline has too many runs. Delete one first."
+
+    for _ in 2..=200 { _ = add_pipeline(ann) }
+    pipeline = ann.post("/pipelines", pipeline_json("more"))
+    expect pipeline.status() == 409
+    expect pipeline.text_at("message") == "You have too many pipelines. Delete one first."
+    expect scenarios.stored_rows("pipelines").size == 200
+    expect scenarios.stored_rows("runs").size == 50 + 199
   })
 }

@@ -245,3 +245,19 @@ test "both replies have a finished run's delays, without the figures that it lac
     expect ann.get("/pipelines/{id}/runs/{waiting.text_at("id")}").body == shown.json_at("runs.1")
   })
 }
+
+test "a list or a setting that's null counts as left out, and runs may share a name"
+    with scenarios {
+  body = `{"name":"baseline","watermarks":null,"stages":[{"stage":"store","capacity":null,"service_rate":10}]}`
+  with_server(() => {
+    ann = sign_up("ann")
+    id = add_pipeline(ann, examples.ingest())
+    expect ann.post("/pipelines/{id}/runs", body).status() == 201
+
+    shown = when_finished(ann, id)
+    expect shown.int_at("runs.size") == 2
+    expect [0, 1].map(at => shown.text_at("runs.{at}.name")) == ["baseline", "baseline"]
+    expect shown.int_at("runs.1.scenario.stages.1.capacity") == 100
+    expect shown.int_at("runs.1.delays.end_to_end.p95") == 22
+  })
+}

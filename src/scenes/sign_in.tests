@@ -119,3 +119,9 @@ test "an old session needs the password to delete the account" with scenarios {
     expect ann.call("DELETE", "/me", `{"password":"ann password"}`).status() == 204
   })
 }
+
+test "a new member's home page says how to add a pipeline" with scenarios {
+  with_server(() => {
+    expect sign_up("ann").get("/").contains("There are none yet. Post one to /pipelines.")
+  })
+}
