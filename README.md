@@ -239,12 +239,12 @@ Only tested:
 - That a lone stage has a warning whenever its queue makes it finish fewer items.
 - That old runs' spreadsheets stay the same. Four are pinned, from the smallest rates to the largest.
 - That a run which was stored before there were warnings gets its own, with the same summary and
-  spreadsheet. test/stored.sh opens that version's data.
+  spreadsheet. test/upgrade_adds_warnings.sh opens that version's data.
 - That runs which were stored before there were delays get them, even after a crash, and that no new
-  run waits for all of that. test/upgrade.sh opens that version's data.
+  run waits for all of that. test/upgrade_adds_delays.sh opens that version's data.
 - That a run whose queues start empty is as it was before there were initial depths, whether it's
-  stored or new. test/empty_queues.sh opens that version's data.
-- That names which were stored before they were checked keep working. test/old_names.sh opens that
+  stored or new. test/upgrade_keeps_empty_queues.sh opens that version's data.
+- That names which were stored before they were checked keep working. test/upgrade_keeps_names.sh opens that
   version's data.
 - The spreadsheets and pages. Tests check the capacities, the order of pauses and resumes and the count
   of items in the spreadsheet itself, and compare it with the summary, the delays, the charts and their
