@@ -2,26 +2,7 @@
 set -e
 # Fills the built server's memory, which a simulation can't do. Every run that gets 201 has to finish
 # without anyone deleting anything for it.
-
-fail() { echo "full_memory.sh: $1" >&2; grep -v ' audit: ' server.log | tail -n 20 >&2; exit 1; }
-
-# Runs a command until it succeeds, for up to two minutes.
-eventually() {
-  deadline=$(($(date +%s) + 120))
-  until "$@"; do
-    [ "$(date +%s)" -lt $deadline ] || fail "gave up on: $*"
-    sleep 0.1
-  done
-}
-
-start() {
-  STET_MEMORY=512M DATA=data "$PROGRAM" >>server.log 2>&1 &
-  server=$!
-  eventually curl -sf -o /dev/null "$URL/healthz"
-}
-
-# as MEMBER CURL-ARGUMENTS...
-as() { member=$1; shift; curl --no-progress-meter -b "$member.cookies" "$@"; }
+. "$(dirname "$0")/lib/common.sh"
 
 # pipeline STEPS: 20 stages and 100 bursts, so that its runs take as much memory as any.
 pipeline() {
@@ -33,7 +14,7 @@ pipeline() {
 # add MEMBER JSON: sets id and lists the pipeline in `kept`, or returns 1 if it gets 507.
 add() {
   case $(as "$1" -o reply -w '%{http_code}' --json "$2" "$URL/pipelines") in
-    201) id=$(cut -d '"' -f 4 reply); echo "$1 $id" >>kept ;;
+    201) id=$(id_in <reply); echo "$1 $id" >>kept ;;
     507) return 1 ;;
     *) fail "a pipeline got $(cat reply)" ;;
   esac
@@ -61,14 +42,11 @@ delete_oldest() {
   sed -i 1d kept
 }
 
-has_finished() { as "$1" -sf -o reply "$URL/pipelines/$2" && ! grep -q '"status":"waiting"' reply; }
-all_finish() { while read -r owner id; do eventually has_finished "$owner" "$id"; done <kept; }
+none_waiting() { as "$1" -sf -o reply "$URL/pipelines/$2" && ! grep -q '"status":"waiting"' reply; }
+all_finish() { while read -r owner id; do eventually none_waiting "$owner" "$id"; done <kept; }
 
-trap 'kill -KILL $server 2>/dev/null || true' EXIT
-start
-for member in ann bo cy di ed flo gus hal ivy jo; do
-  curl -sSf -o /dev/null -c $member.cookies --json "{\"name\":\"$member\",\"password\":\"a long password\"}" "$URL/join"
-done
+start_server STET_MEMORY=512M
+for member in ann bo cy di ed flo gus hal ivy jo; do sign_up $member; done
 
 fill "$(pipeline 1000)" ann cy di ed flo gus hal
 
@@ -80,21 +58,20 @@ until add bo "$long"; do
   [ "$(as bo "$URL/pipelines")" = '{"pipelines":[]}' ] || fail "a refused pipeline was saved"
   delete_oldest
 done
-eventually has_finished bo "$id"
+eventually none_waiting bo "$id"
 grep -q '"finished":999996' reply || fail "Bo's run has the wrong result"
 all_finish
 
 # Runs now come faster than they finish, so their results have yet to take their memory.
 for _ in 1 2 3; do delete_oldest; done
 fill "$(pipeline 100000)" ivy jo
-kill -KILL $server
-wait $server || true
-start
+kill_server
+start_server STET_MEMORY=512M
 all_finish
 
 read -r owner id <kept
 as "$owner" --fail -o /dev/null "$URL/pipelines/$id/comparison" || fail "a full server can't show a page"
-kill -KILL $server
+kill_server
 
 # With less memory than that, it says what it needs, and stores nothing.
 for limit in 128M 511M; do

@@ -2,30 +2,7 @@
 set -e
 # Runs the largest pipeline that the limits allow through the built server, for what a simulation
 # can't show: real files, real CPU limits, and whether one member's long runs hold up another's.
-
-fail() { echo "largest.sh: $1" >&2; tail -n 20 server.log >&2; exit 1; }
-
-# Runs a command until it succeeds, for up to two minutes.
-eventually() {
-  for _ in $(seq 1200); do
-    if "$@"; then return; fi
-    sleep 0.1
-  done
-  fail "gave up on: $*"
-}
-
-start() {
-  "$PROGRAM" >>server.log 2>&1 &
-  server=$!
-  eventually curl -sf -o /dev/null "$URL/healthz"
-}
-
-# call MEMBER PATH [JSON]
-call() { curl -sS --fail -b "$1.cookies" -c "$1.cookies" ${3:+--json "$3"} "$URL$2"; }
-
-count() { grep -o "$1" | wc -l; }
-id_in() { cut -d '"' -f 4; }
-has_finished() { [ "$(call "$1" "/pipelines/$2" | count '"status":"finished"')" -ge "$3" ]; }
+. "$(dirname "$0")/lib/common.sh"
 
 # add_runs MEMBER PIPELINE COUNT, which sets run_id to the last one's id. Each changes every setting.
 add_runs() {
@@ -51,11 +28,9 @@ pipeline() {
   echo "{\"name\":\"p\",\"scenario\":{\"steps\":$1,\"arrivals\":$arrivals,\"stages\":[$stages]}}"
 }
 
-trap 'kill -KILL $server 2>/dev/null || true' EXIT
-start
-for member in ann bo; do
-  call $member /join "{\"name\":\"$member\",\"password\":\"a long password\"}" >/dev/null
-done
+start_server
+sign_up ann
+sign_up bo
 
 short=$(pipeline 200)
 long_id=$(call ann /pipelines "$(pipeline 1000000)" | id_in)
@@ -63,22 +38,21 @@ add_runs ann "$long_id" 15
 run=/pipelines/$long_id/runs/$run_id
 
 short_id=$(call bo /pipelines "$short" | id_in)
-eventually has_finished bo "$short_id" 1
-if has_finished ann "$long_id" 14; then fail "Bo's run waited behind Ann's"; fi
+eventually has_finished bo "/pipelines/$short_id"
+if has_finished ann "/pipelines/$long_id" 14; then fail "Bo's run waited behind Ann's"; fi
 
 # The runs that are still waiting outlast a kill, and members still take turns.
 late_id=$(call bo /pipelines "$(pipeline 1000000)" | id_in)
-kill -KILL $server
-wait $server || true
-start
-eventually has_finished bo "$late_id" 1
-if has_finished ann "$long_id" 16; then fail "after the restart, Bo's run waited behind Ann's"; fi
-eventually has_finished ann "$long_id" 16
+kill_server
+start_server
+eventually has_finished bo "/pipelines/$late_id"
+if has_finished ann "/pipelines/$long_id" 16; then fail "after the restart, Bo's run waited behind Ann's"; fi
+eventually has_finished ann "/pipelines/$long_id" 16
 
 # A chart has at most 200 points, so this is as large as a page gets.
 add_runs bo "$short_id" 49
-eventually has_finished bo "$short_id" 50
-charts=$(call bo "/pipelines/$short_id/comparison" | count '<svg')
+eventually has_finished bo "/pipelines/$short_id" 50
+charts=$(call bo "/pipelines/$short_id/comparison" | grep -o '<svg' | wc -l)
 [ "$charts" -eq 1000 ] || fail "the page has $charts charts"
 
 finished=$(call ann "$run" | grep -o '"finished":[0-9]*' | cut -d : -f 2)

@@ -4,7 +4,6 @@ import { test } from "node:test";
 import { eventually, openTab } from "./tab.mjs";
 
 const server = process.env.URL;
-await eventually(() => fetch(`${server}/healthz`).then((reply) => reply.ok, () => false));
 
 async function send(method, path, json, cookie = "") {
   const headers = { cookie, "content-type": "application/json" };
