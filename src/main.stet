@@ -30,6 +30,7 @@ import server/saved_state
 import server/work_queue
 import ./access
 import ./accounts
+import ./downloads
 import ./memory
 import ./pages
 import ./pipelines
@@ -48,6 +49,7 @@ fn add_routes(edit router: http.Router<Text>) {
   accounts.add_routes(edit router)
   pipelines.add_routes(edit router)
   runs.add_routes(edit router)
+  downloads.add_routes(edit router)
   pages.add_routes(edit router)
   workers.start(edit router)
   router.health("/healthz", () => true)

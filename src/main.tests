@@ -4,6 +4,7 @@ import json
 import server/private_rows { Private }
 import server/scenarios { TestClient }
 import server/verbs { Verbs }
+import ./ids
 import ./report { Report }
 import ./scenario { Scenario }
 import ./state { Pipeline, Run }
@@ -55,12 +56,12 @@ fn add_old_pipeline(
   found = Report { ..report.simulate_to_end(new.scenario), delays: none }
   room = memory.room()
   database.write(request, caller, (state, tx) => {
-    (viewer, id) = (access.writer_for(tx), runs.new_id(newest: none))
+    (viewer, id) = (access.writer_for(tx), ids.new(newest: none))
     pipeline = Pipeline { name: "old", scenario: new.scenario }
     state.pipelines.insert(viewer.pipeline_key(id), Private(tx.user_id, pipeline))
     for _ in 0..new.run_count {
       run = Run { name: "baseline", scenario: new.scenario, report: found }
-      state.add_run(viewer, id, runs.new_id(access.newest_run_id(state, viewer, id)), run, room)
+      state.add_run(viewer, id, ids.new(access.newest_run_id(state, viewer, id)), run, room)
     }
 
     http.text(201, id)

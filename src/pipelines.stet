@@ -3,6 +3,7 @@ import json { Json }
 import server/http { Created, Reply, Request, Response, SignedIn }
 import server/verbs { Verbs }
 import ./access { Viewer }
+import ./ids
 import ./memory
 import ./names
 import ./runs { RunView }
@@ -36,8 +37,8 @@ fn view(state: State, viewer: Viewer, id: Str) -> PipelineView {
 }
 
 fn create(caller: SignedIn<Text>, request: Request, new: NewPipeline) -> Response {
-  id = runs.new_id(access.newest_pipeline_id(database.state(), access.viewer_for(caller)))
-  run_id = runs.new_id(newest: none)
+  id = ids.new(access.newest_pipeline_id(database.state(), access.viewer_for(caller)))
+  run_id = ids.new(newest: none)
   room = memory.room()
   response = database.write(request, caller, (state, tx) => {
     new.check_names()

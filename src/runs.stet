@@ -1,20 +1,15 @@
 // The routes for a pipeline's runs.
-import csv
 import error
 import json { Json }
-import tasks
-import uuid
 import server/http { Created, Reply, Request, Response, SignedIn }
-import server/sheets
-import server/slots
 import server/verbs { Verbs }
 import ./access
 import ./delays { Delays }
+import ./ids
 import ./memory
 import ./names
 import ./report { Summary }
 import ./scenario { Name, Scenario }
-import ./sheet { Sheet }
 import ./state { database, Run }
 import ./warnings { Warning }
 import ./stage_changes { Change, Watermarks }
@@ -24,15 +19,6 @@ pub fn add_routes(edit router: http.Router<Text>) {
   router.write("POST /pipelines/:id/runs", create)
   router.read("GET /pipelines/:id/runs/:run_id", show)
   router.write("DELETE /pipelines/:id/runs/:run_id", delete)
-  router.stream("GET /pipelines/:id/runs/:run_id/sheet.csv", download)
-}
-
-// An id that sorts after `newest`, even within a millisecond or if the clock was set back, since
-// lists go by id. It's made before the change that saves it, and not by `tx.new_id`, since the
-// handler needs it afterward to hand the run to the workers.
-pub fn new_id(newest: Text?) -> Text {
-  last = newest.map(id => uuid.parse(id) else panic("each stored id is a UUID"))
-  "{uuid.v7_after(last, Clock.now(), Random.bytes(16))}"
 }
 
 pub type Status = waiting | finished
@@ -72,7 +58,7 @@ fn NewRun.changes(self) -> (Text, List<Change>) {
 
 fn create(caller: SignedIn<Text>, request: Request, id: Str, new: NewRun) -> Response {
   (list_name, changes) = new.changes()
-  run_id = new_id(access.newest_run_id(database.state(), access.viewer_for(caller), id))
+  run_id = ids.new(access.newest_run_id(database.state(), access.viewer_for(caller), id))
   room = memory.room()
   response = database.write(request, caller, (state, tx) => {
     names.check("name", new.name)
@@ -119,41 +105,4 @@ fn delete(caller: SignedIn<Text>, request: Request, id: Str, run_id: Str) -> Res
     state.remove_run(viewer, id, run_id)
     http.empty(204)
   })
-}
-
-const rows_per_batch = 5000
-const long_downloads = slots.Limit { name: "long downloads", max_per_key: 1 }
-
-// A sheet can take 500 MB, so one of more than a batch is sent as it's made.
-fn download(caller: SignedIn<Text>, edit out: http.Stream, request: Request, id: Str, run_id: Str) {
-  run = access.run(database.state(), access.viewer_for(caller), id, run_id)
-  file_name = "{run.name}.csv"
-  if run.scenario.steps <= rows_per_batch {
-    // Nothing limits how many of these a member asks for, so they mustn't hold up the core.
-    return out.send(sheets.download(file_name, request.compute(() => whole_sheet(run.scenario))))
-  }
-
-  sent = slots.try_run(long_downloads, caller.id, () => {
-    out.send_with(http.bytes(200, sheets.content_type, []).as_attachment(file_name), to => {
-      var sheet = Sheet(run.scenario), batch = csv.Writer.for_people(',')
-      sheet.write_header(edit batch)
-      to.add("\u{feff}{batch.take_text()}")  // Excel needs this byte-order mark.
-      while not sheet.is_complete() {
-        if not tasks.yield_now() { fail error.unavailable("the download was canceled") }
-        sheet.write_rows(edit batch, rows_per_batch)
-        to.add_now(batch.take_text())
-      }
-    })
-  })
-
-  if sent is none {
-    fail error.new(429, "wait for your other long download to end")
-  }
-}
-
-fn whole_sheet(scenario: Scenario) -> csv.Writer {
-  var sheet = Sheet(scenario), out = csv.Writer.for_people(',')
-  sheet.write_header(edit out)
-  sheet.write_rows(edit out, scenario.steps)
-  out
 }
