@@ -9,10 +9,10 @@ import ./ids
 import ./memory
 import ./names
 import ./report { Summary }
-import ./scenario { Name, Scenario }
+import ./scenario { Name, Scenario, Watermarks }
 import ./state { database, Run }
 import ./warnings { Warning }
-import ./stage_changes { Change, Watermarks }
+import ./stage_changes { Change }
 import ./workers
 
 pub fn add_routes(edit router: http.Router<Text>) {
@@ -51,7 +51,7 @@ data NewRun is Json { name: Name, stages: List<Change>?, watermarks: List<Waterm
 fn NewRun.changes(self) -> (Text, List<Change>) {
   match (@stages, @watermarks) {
     (some(changes), none) => ("stages", changes)
-    (none, some(marks)) => ("watermarks", marks.map(it => it.as_change()))
+    (none, some(marks)) => ("watermarks", marks.map(Change.of_watermarks))
     else => fail error.bad_request("give either stages or watermarks, and not both")
   }
 }
@@ -65,7 +65,7 @@ fn create(caller: SignedIn<Text>, request: Request, id: Str, new: NewRun) -> Res
     viewer = access.writer_for(tx)
     pipeline = access.pipeline(state, viewer, id)
     scenario = stage_changes.apply(pipeline.scenario, changes) catch e {
-      fail explain(e, list_name)
+      fail error.with_field(error.bad_request("{e.reason}"), "{list_name}[{e.position}]")
     }
 
     run = Run { name: new.name, scenario }
@@ -75,20 +75,6 @@ fn create(caller: SignedIn<Text>, request: Request, id: Str, new: NewRun) -> Res
 
   workers.submit(access.viewer_for(caller).run_key(id, run_id))
   response
-}
-
-fn explain(refused: stage_changes.Refused, list_name: Str) -> error.Error {
-  problem = match refused.reason {
-    :unknown_stage => error.bad_request("the pipeline has no stage with that name")
-    :repeated_stage => error.bad_request("that stage is listed twice")
-    :low_not_below_high => error.bad_request("the low watermark must be below the high watermark")
-    :low_is_zero =>
-      error.bad_request("the low watermark must be at least 1, since no queue falls below 0")
-    :above_capacity => error.bad_request("the high watermark can't be above the capacity")
-    :below_initial_depth => error.bad_request("the capacity can't be below the initial depth")
-  }
-
-  error.with_field(problem, "{list_name}[{refused.position}]")
 }
 
 fn show(caller: SignedIn<Text>, request: Request, id: Str, run_id: Str) -> RunView {

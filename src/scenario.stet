@@ -15,7 +15,8 @@ pub type Items = Int where 0 <= it <= max_capacity
 // Items per step. At 0.25, one item takes four steps.
 pub type Rate = Decimal(3) where 0 <= it <= 1_000_000
 
-// A Rate's `units` are thousandths of an item.
+// A Rate's `units` are thousandths of an item. Claims and slow models write 1000 and not this name,
+// so that they don't take the number from the code that they check. A slip here fails their proofs.
 pub const units_per_item = 1000
 
 // A stage, and the queue that it takes its items from. The watermarks are that queue's, so they
@@ -34,6 +35,37 @@ pub data Stage {
     initial_depth <= capacity, "the initial depth can't be above the capacity"
 
 pub Stage is Json { omits_defaults = true }
+
+// Why a stage can't have the settings that a run asked for.
+pub data InvalidSettings { reason: Literal }
+
+// Tests the conditions above first, since building a Stage that breaks one would panic. A `where`
+// can't share its messages, so scenes/valid_stages.tests keeps the copies in this file the same.
+pub fn Stage.with_settings(
+  self,
+  service_rate: Rate,
+  capacity: Items,
+  high_watermark: Items,
+  low_watermark: Items,
+) -> Stage {
+  need(low_watermark < high_watermark, "the low watermark must be below the high watermark")
+  need(1 <= low_watermark, "the low watermark must be at least 1, since no queue falls below 0")
+  need(high_watermark <= capacity, "the high watermark can't be above the capacity")
+  need(@initial_depth <= capacity, "the capacity can't be below the initial depth")
+  Stage { ..self, service_rate, capacity, high_watermark, low_watermark }
+}
+
+fn need(condition: Bool, reason: Literal) {
+  if not condition { fail InvalidSettings { reason } }
+}
+
+// An entry of a new run's `watermarks`. It has the two conditions that need no pipeline, so that a
+// bad one is refused as it's read, ahead of any later fault in the request.
+pub data Watermarks { stage: Name, high_watermark: Items, low_watermark: Items }
+  where low_watermark < high_watermark, "the low watermark must be below the high watermark",
+    1 <= low_watermark, "the low watermark must be at least 1, since no queue falls below 0"
+
+pub Watermarks is Json
 
 // Adds `extra_rate` for `length` steps, beginning at step `start`, and again every `period` steps.
 pub data Burst { start: Steps, length: Steps, extra_rate: Rate, period: Steps? = none }

@@ -1,6 +1,6 @@
 // Other settings to try on a scenario's stages.
 import json { Json }
-import ./scenario { Items, Name, Rate, Scenario, Stage }
+import ./scenario { Items, Name, Rate, Scenario, Stage, Watermarks }
 
 // New settings for the stage with this name. It keeps any that are left out.
 pub data Change {
@@ -13,31 +13,21 @@ pub data Change {
 
 pub Change is Json
 
-// A change that has to give both watermarks, and can't give anything else.
-pub data Watermarks { stage: Name, high_watermark: Items, low_watermark: Items }
-  where low_watermark < high_watermark, "the low watermark must be below the high watermark",
-    1 <= low_watermark, "the low watermark must be at least 1, since no queue falls below 0"
+// A change that gives both watermarks, and nothing else.
+pub fn Change.of_watermarks(marks: Watermarks) -> Change {
+  claim result.stage == marks.stage and result.service_rate is none and result.capacity is none
+  claim result.high_watermark == some(marks.high_watermark)
+  claim result.low_watermark == some(marks.low_watermark)
 
-pub Watermarks is Json
-
-pub fn Watermarks.as_change(self) -> Change {
-  claim result.stage == @stage and result.service_rate is none and result.capacity is none
-  claim result.high_watermark == some(@high_watermark)
-  claim result.low_watermark == some(@low_watermark)
-
-  Change { stage: @stage, high_watermark: @high_watermark, low_watermark: @low_watermark }
+  Change {
+    stage: marks.stage,
+    high_watermark: marks.high_watermark,
+    low_watermark: marks.low_watermark,
+  }
 }
 
 // `position` is that of the change in its list.
-pub data Refused { position: Int, reason: Reason }
-
-pub type Reason =
-  | unknown_stage
-  | repeated_stage
-  | low_not_below_high
-  | low_is_zero
-  | above_capacity
-  | below_initial_depth
+pub data Refused { position: Int, reason: Literal }
 
 // Returns the scenario with these changes, and no others.
 pub fn apply(scenario: Scenario, changes: [Change]) -> Scenario {
@@ -73,27 +63,26 @@ pub fn apply(scenario: Scenario, changes: [Change]) -> Scenario {
     invariant every done in 0..position { fits(scenario, changes, done) }
 
     at = stages.find_where(stage => stage.name == change.stage)
-      else fail Refused { position, reason: :unknown_stage }
+      else fail Refused { position, reason: "the pipeline has no stage with that name" }
     if changes[..position].any(earlier => earlier.stage == change.stage) {
-      fail Refused { position, reason: :repeated_stage }
+      fail Refused { position, reason: "that stage is listed twice" }
     }
 
-    stages[at] = change.applied_to(stages[at]) catch reason { fail Refused { position, reason } }
+    stages[at] = change.applied_to(stages[at]) catch e {
+      fail Refused { position, reason: e.reason }
+    }
   }
 
   Scenario { ..scenario, stages }
 }
 
 fn Change.applied_to(self, stage: Stage) -> Stage {
-  service_rate = @service_rate else stage.service_rate
-  capacity = @capacity else stage.capacity
-  high_watermark = @high_watermark else stage.high_watermark
-  low_watermark = @low_watermark else stage.low_watermark
-  if low_watermark >= high_watermark { fail Reason.low_not_below_high }
-  if low_watermark == 0 { fail Reason.low_is_zero }
-  if high_watermark > capacity { fail Reason.above_capacity }
-  if capacity < stage.initial_depth { fail Reason.below_initial_depth }
-  Stage { ..stage, service_rate, capacity, high_watermark, low_watermark }
+  stage.with_settings(
+    service_rate: @service_rate else stage.service_rate,
+    capacity: @capacity else stage.capacity,
+    high_watermark: @high_watermark else stage.high_watermark,
+    low_watermark: @low_watermark else stage.low_watermark,
+  )
 }
 
 spec fn is_as_asked(before: Stage, after: Stage, changes: [Change]) -> Bool {

@@ -17,15 +17,22 @@ test "only the named stages' watermarks change" {
 
 test "a change that doesn't fit the scenario is refused" {
   for (bad, reason) in [
-    (change("Store", 3, 1), Reason.unknown_stage),
-    (change("parse", 3, 1), Reason.repeated_stage),
-    (change("store", 5, 1), Reason.above_capacity),
-    (Change { stage: "store", capacity: 3 }, Reason.above_capacity),
-    (Change { stage: "store", high_watermark: 2 }, Reason.low_not_below_high),
-    (Change { stage: "store", low_watermark: 0 }, Reason.low_is_zero),
+    (change("Store", 3, 1), "the pipeline has no stage with that name"),
+    (change("parse", 3, 1), "that stage is listed twice"),
+    (change("store", 5, 1), "the high watermark can't be above the capacity"),
+    (Change { stage: "store", capacity: 3 }, "the high watermark can't be above the capacity"),
+    (
+      Change { stage: "store", high_watermark: 2 },
+      "the low watermark must be below the high watermark",
+    ),
+    (
+      Change { stage: "store", low_watermark: 0 },
+      "the low watermark must be at least 1, since no queue falls below 0",
+    ),
   ] {
     expect apply(examples.slow_sink(), [change("parse", 2, 1), bad]) fails e
-      and e == Refused { position: 1, reason }
+      and e.position == 1
+      and e.reason == reason
   }
 }
 
@@ -34,5 +41,5 @@ test "a stage keeps its initial depth, so its capacity can't go below that" {
   smaller = Change { stage: "store", capacity: 3, high_watermark: 2, low_watermark: 1 }
   expect apply(filled, [smaller]).stages.map(stage => stage.initial_depth) == [1, 3]
   expect apply(filled, [Change { ..smaller, capacity: 2 }]) fails e
-    and e == Refused { position: 0, reason: :below_initial_depth }
+    and e == Refused { position: 0, reason: "the capacity can't be below the initial depth" }
 }
