@@ -87,6 +87,8 @@ pub fn Scenario.initial_items(self) -> Int { @stages.sum(stage => stage.initial_
 // Whether the two are the same apart from their stages' rates, capacities and watermarks, so that
 // runs can be compared.
 pub fn Scenario.is_comparable_to(self, other: Scenario) -> Bool {
+  claim if self == other { result }  // So a baseline always passes `runs_match_pipelines`.
+
   @steps == other.steps
     and @arrivals == other.arrivals
     and @stages.size == other.stages.size

@@ -1,16 +1,12 @@
-// The stored data, and the rules that every change to it has to pass.
+// The stored data, and the list of rules that every change to it has to pass.
 import server/private_rows { Private }
 import server/saved_state { Tx }
 import server/store
 import ./access { Viewer }
 import ./memory { Room }
-import ./names
 import ./report { Report }
 import ./scenario { Name, Scenario }
-
-pub const max_pipelines = 200
-pub const max_runs = 1000
-pub const max_runs_per_pipeline = 50
+import ./state_rules
 
 // `revision` rises with each change to its runs, which is how an open page hears of one.
 pub data Pipeline { name: Name, scenario: Scenario, revision: Int = 0 }
@@ -124,119 +120,69 @@ pub fn State.remove_member(edit self, edit tx: Tx, _member_id: Str) {
 pub State is saved_state.Stored {
   keeps_members = true
 
+  // A rule that has a `proved require` is proved of every route and job, as well as being checked.
   fn rules(before: State, after: State, edit tx: Tx) {
-    State { pipelines, runs } = after  // A new table won't compile until it's listed here.
-
-    only_own_pipelines = pipelines.all_changes(
-      before.pipelines,
-      ((owner, _), _, _) => owner == tx.user_id,
-    ) and pipelines.all_new_values(before.pipelines, row => row.owner, id => id == tx.user_id)
-    kept_only_own_pipelines =
-      tx.keeps_rule("a member can change only their own pipelines", only_own_pipelines)
-    proved require kept_only_own_pipelines
-
-    only_own_runs = runs.all_changes(before.runs, ((owner, _, _), _, _) => owner == tx.user_id)
-      and runs.all_new_values(before.runs, row => row.owner, id => id == tx.user_id)
-    kept_only_own_runs = tx.keeps_rule("a member can change only their own runs", only_own_runs)
-    proved require kept_only_own_runs
-
-    no_stray_runs = runs.all_changes(
-      before.runs,
-      ((owner, id, _), _, run) => run is none or pipelines.has((owner, id)),
-    )
-      and pipelines.all_changes(
-        before.pipelines,
-        (key, _, pipeline) => pipeline is not none or runs.count_under(key) == 0,
-      )
-    tx.guard_rule("each run belongs to a pipeline", no_stray_runs)
-
+    State { pipelines: _, runs: _ } = after  // A new table won't compile until it's listed here.
     viewer = access.writer_for(tx)
-    results_are_final = runs.all_changes(before.runs, (_, old_row, new_row) => {
-      (some(was), some(now)) = (old_row, new_row) else return true
-      viewer.read(was) is some(old_run)
-        and viewer.read(now) is some(run)
-        and old_run.may_become(run)
-    })
 
-    kept_results_are_final = tx.keeps_rule(
-      "a run changes only by getting its report and its delays, once each",
-      results_are_final,
+    kept_own_pipelines = tx.keeps_rule(
+      "a member can change only their own pipelines",
+      state_rules.only_own_pipelines(before, after, tx.user_id),
     )
-    proved require kept_results_are_final
+    proved require kept_own_pipelines
 
-    // The comparison page relies on the next three. Only a new run has to be compared with its
-    // pipeline, since neither of their scenarios changes afterward.
-    pipelines_are_fixed = pipelines.all_changes(before.pipelines, (_, old_row, new_row) => {
-      (some(was), some(now)) = (old_row, new_row) else return true
-      viewer.read(was) is some(old_pipeline)
-        and viewer.read(now) is some(pipeline)
-        and pipeline.scenario == old_pipeline.scenario
-    })
+    kept_own_runs = tx.keeps_rule(
+      "a member can change only their own runs",
+      state_rules.only_own_runs(before, after, tx.user_id),
+    )
+    proved require kept_own_runs
 
-    kept_pipelines_are_fixed =
-      tx.keeps_rule("a pipeline's scenario never changes", pipelines_are_fixed)
-    proved require kept_pipelines_are_fixed
+    tx.guard_rule("each run belongs to a pipeline", state_rules.no_stray_runs(before, after))
 
-    runs_match = runs.all_changes(before.runs, ((owner, id, _), old_row, new_row) => {
-      (none, some(added)) = (old_row, new_row) else return true
-      pipelines.get((owner, id)) is some(stored)
-        and viewer.read(stored) is some(pipeline)
-        and viewer.read(added) is some(run)
-        and run.scenario.is_comparable_to(pipeline.scenario)
-    })
+    kept_results = tx.keeps_rule(
+      "a run changes only by getting its report and its delays, once each",
+      state_rules.results_are_final(before, after, viewer),
+    )
+    proved require kept_results
 
-    kept_runs_match =
-      tx.keeps_rule("a run differs from its pipeline only in its stages' settings", runs_match)
-    proved require kept_runs_match
+    kept_scenarios = tx.keeps_rule(
+      "a pipeline's scenario never changes",
+      state_rules.pipelines_are_fixed(before, after, viewer),
+    )
+    proved require kept_scenarios
 
-    reports_fit = runs.all_changes(before.runs, (_, _, new_row) => {
-      now = new_row else return true
-      run = viewer.read(now) else return false
-      found = run.report else return true
-      found.fits(run.scenario)
-    })
+    kept_runs_matched = tx.keeps_rule(
+      "a run differs from its pipeline only in its stages' settings",
+      state_rules.runs_match_pipelines(before, after, viewer),
+    )
+    proved require kept_runs_matched
 
-    tx.guard_rule("a report has a summary and a chart for each of its run's stages", reports_fit)
+    tx.guard_rule(
+      "a report has a summary and a chart for each of its run's stages",
+      state_rules.reports_fit(before, after, viewer),
+    )
 
-    new_names_are_allowed = pipelines.all_changes(before.pipelines, (_, old_row, new_row) => {
-      (none, some(added)) = (old_row, new_row) else return true
-      pipeline = viewer.read(added) else return false
-      names.is_allowed(pipeline.name)
-        and pipeline.scenario.stages.all(stage => names.is_allowed(stage.name))
-    })
-      and runs.all_changes(before.runs, (_, old_row, new_row) => {
-        (none, some(added)) = (old_row, new_row) else return true
-        viewer.read(added) is some(run) and names.is_allowed(run.name)
-      })
-
-    tx.guard_rule("a new name has no outer white space and no controls", new_names_are_allowed)
+    tx.guard_rule(
+      "a new name has no outer white space and no controls",
+      state_rules.new_names_are_allowed(before, after, viewer),
+    )
 
     tx.guard_rule(
       "a member's pipelines are within the quota",
-      pipelines.count_under(tx.user_id) <= max_pipelines,
+      state_rules.pipelines_within_quota(after, tx.user_id),
       message: "You have too many pipelines. Delete one first.",
     )
 
     tx.guard_rule(
       "a member's runs are within the quota",
-      runs.count_under(tx.user_id) <= max_runs,
+      state_rules.runs_within_quota(after, tx.user_id),
       message: "You have too many runs. Delete one first.",
     )
 
     tx.guard_rule(
       "a pipeline's runs are within the quota",
-      runs.all_changes(
-        before.runs,
-        ((owner, id, _), _, _) => runs.count_under((owner, id)) <= max_runs_per_pipeline,
-      ),
+      state_rules.each_pipeline_within_quota(before, after),
       message: "This pipeline has too many runs. Delete one first.",
     )
   }
-}
-
-fn Run.may_become(self, next: Run) -> Bool {
-  if next != Run { ..self, report: next.report } { return false }
-  was = @report else return true
-  now = next.report else return false
-  now == was or now == Report { ..was, delays: now.delays } and was.delays is none
 }
