@@ -1,25 +1,16 @@
 // The markup that sets a pipeline's runs side by side.
 import markup
 import ./chart
-import ./delays { Delays }
 import ./report { Pauses, Report }
-import ./scenario { Rate, Scenario, Stage }
+import ./run_table
+import ./scenario { rate_text, Stage }
 import ./state { Pipeline, Run }
 import ./warnings
-
-const table_heading: Html = """
-  <tr class="groups"><td colspan="7"></td><th colspan="2">Delay at the source</th>
-  <th colspan="2">Delay end to end</th><th colspan="2">Unfinished</th><td></td></tr>
-  <tr><th>Run</th><th class="changes">Changed from the pipeline</th><th>Arrived</th><th>Finished</th>
-  <th>Peak source backlog</th><th>Final source backlog</th><th>Pauses</th>
-  <th>p95</th><th>Max</th><th>p95</th><th>Max</th><th>Items</th><th>Oldest</th><th></th></tr>
-  """
 
 // `runs` has each run with its id.
 pub fn render(id: Str, pipeline: Pipeline, runs: [(Text, Run)]) -> Html {
   var queues = List<Html>()
   for at, stage in pipeline.scenario.stages { queues.push(queue_section(at, stage, runs)) }
-  rows = runs.map(((run_id, run)) => run_row(id, pipeline.scenario, run_id, run))
   """
     <h1>{pipeline.name}</h1>
     <p>Each run lasts {pipeline.scenario.steps.with_noun("step", "steps")}. Delays and ages are in
@@ -27,81 +18,9 @@ pub fn render(id: Str, pipeline: Pipeline, runs: [(Text, Run)]) -> Html {
     lines are the <span class="high">high</span> and <span class="low">low</span> watermarks.</p>
     <p>A stage can hold about a step's work in service,
     which counts toward neither its capacity nor its watermarks.</p>
-    <table>
-    {table_heading}
-    {rows}
-    </table>
+    {run_table.render(id, pipeline.scenario, runs)}
     {queues}
     """
-}
-
-// `described` is the pipeline's scenario.
-fn run_row(id: Str, described: Scenario, run_id: Str, run: Run) -> Html {
-  changes = describe_changes(described, run.scenario)
-  heading: Html = "<td>{run.name}</td><td class='changes'>{changes}</td>"
-  summary = run.report?.summary else return "<tr>{heading}<td colspan='12'>Simulating…</td></tr>"
-
-  pauses = summary.source.pauses.count + summary.stages.sum(stage => stage.pauses.count)
-  figures = [
-    summary.arrived,
-    summary.finished,
-    summary.source.peak_backlog,
-    summary.source.final_backlog,
-    pauses,
-  ]
-  var cells = List<Html>()
-  for figure in figures { cells.push("<td>{figure.with_commas()}</td>") }
-  link: Html = "<a href='/pipelines/{id}/runs/{run_id}/sheet.csv'>Spreadsheet</a>"
-  mark: Html = if warnings.for_run(run.scenario, summary).is_empty() {
-    ""
-  } else {
-    "<strong class='warning'>Step may be too long</strong> "
-  }
-
-  "<tr>{heading}{cells}{delay_cells(run.report?.delays)}<td>{mark}{link}</td></tr>"
-}
-
-// The unfinished items are beside the delays, so that an overloaded run can't pass for a quick one.
-fn delay_cells(found: Delays?) -> Html {
-  Delays { at_source, end_to_end } =
-    found else return "<td colspan='6'>Delays are being worked out…</td>"
-
-  figures = [
-    at_source.p95,
-    at_source.max,
-    end_to_end.p95,
-    end_to_end.max,
-    some(end_to_end.pending),
-    end_to_end.oldest_pending,
-  ]
-  var cells = List<Html>()
-  for figure in figures {
-    cells.push("<td>{figure.map(it => it.with_commas()) else "–"}</td>")
-  }
-
-  "{cells}"
-}
-
-// A line for each stage whose settings in a run aren't the pipeline's.
-fn describe_changes(described: Scenario, tried: Scenario) -> Html {
-  if tried == described { return "Nothing" }
-
-  var lines = List<Html>()
-  for at, was in described.stages {
-    now = tried.stages[at]
-    if now == was { continue }
-    changes = [
-      ("service rate", rate_text(was.service_rate), rate_text(now.service_rate)),
-      ("capacity", was.capacity.with_commas(), now.capacity.with_commas()),
-      ("high watermark", was.high_watermark.with_commas(), now.high_watermark.with_commas()),
-      ("low watermark", was.low_watermark.with_commas(), now.low_watermark.with_commas()),
-    ]
-      .filter(((_, before, after)) => before != after)
-      .map(((setting, before, after)) => "{setting} from {before} to {after}")
-    lines.push("<div>{was.name}: {changes.join(", ")}</div>")
-  }
-
-  "{lines}"
 }
 
 // One stage's queue in each finished run, all on one scale.
@@ -160,5 +79,3 @@ fn describe_pauses(feeder: Str, pauses: Pauses) -> Text {
   if pauses.count == 0 { return "Never paused {feeder}." }
   "Paused {feeder} {pauses.count.with_noun("time", "times")}, for {pauses.steps.with_noun("step", "steps")}."
 }
-
-fn rate_text(rate: Rate) -> Text { rate.text().without_trailing_zeros().with_commas() }

@@ -63,15 +63,6 @@ test "the runs of one queue share a scale, and each has its own watermarks" {
   expect values_after(text, low_line) == ["90", "60"]
 }
 
-// The first four steps end with a backlog of 2, which was 4 a step before.
-test "a run's row has both the peak backlog and the final one" {
-  scenario = Scenario { ..examples.slow_sink(), steps: 4 }
-  run = Run { name: "short", scenario, report: report.simulate_to_end(scenario) }
-  expect run_row("p", scenario, "r", run)
-    .into_text()
-    .contains("<td>14</td><td>0</td><td>4</td><td>2</td>")
-}
-
 test "the scale has room for a run's high watermark, even if the queue never got there" {
   described = Scenario { ..examples.slow_sink(), steps: 1 }
   var raised = copy described
@@ -96,40 +87,6 @@ test "each chart has its own run's capacity and rate, and the scale has room for
   expect second.contains("Capacity 4,000, served at 0.25 a step.") and second.contains("Peak 5,")
   expect heading.contains("from 0 to 5.") and values_after(text, high_line) == ["24", "24"]
   expect not heading.contains("Capacity") and not heading.contains("served")
-}
-
-test "a run's row has just the settings that differ, whether or not it has finished" {
-  var described = examples.ingest()
-  described.stages[0] = Stage { ..described.stages[0], name: "<i>parse" }
-  var tried = copy described
-  tried.stages[1] = Stage { ..tried.stages[1], service_rate: 10 }
-  store = "<div>store: service rate from 6.5 to 10</div>"
-  expect describe_changes(described, tried).into_text() == store
-
-  tried.stages[0] = Stage {
-    ..tried.stages[0],
-    capacity: 4000,
-    high_watermark: 320,
-    low_watermark: 9,
-  }
-
-  parse = "<div>&lt;i&gt;parse: capacity from 200 to 4,000, high watermark from 160 to 320, low watermark from 80 to 9</div>"
-  found: Report? = if each(true, false) { report.simulate_to_end(tried) } else { none }
-  row = run_row("p", described, "r", Run { name: "tried", scenario: tried, report: found })
-  expect row.into_text().contains("<td>tried</td><td class='changes'>{parse}{store}</td>")
-}
-
-test "a report without delays keeps its figures, and says that they're being worked out" {
-  scenario = Scenario { ..examples.slow_sink(), steps: 4 }
-  run = Run {
-    name: "old",
-    scenario,
-    report: Report { ..report.simulate_to_end(scenario), delays: none },
-  }
-
-  row = run_row("p", scenario, "r", run).into_text()
-  expect row.contains("<td>14</td><td>0</td>") and row.contains("Delays are being worked out")
-  expect not row.contains("Simulating") and row.contains("sheet.csv")
 }
 
 test "every row of the table has as many columns as its heading" {

@@ -15,6 +15,9 @@ pub type Items = Int where 0 <= it <= max_capacity
 // Items per step. At 0.25, one item takes four steps.
 pub type Rate = Decimal(3) where 0 <= it <= 1_000_000
 
+// A rate as the page shows it.
+pub fn rate_text(rate: Rate) -> Text { rate.text().without_trailing_zeros().with_commas() }
+
 // A Rate's `units` are thousandths of an item. Claims and slow models write 1000 and not this name,
 // so that they don't take the number from the code that they check. A slip here fails their proofs.
 pub const units_per_item = 1000
