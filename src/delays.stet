@@ -1,11 +1,10 @@
 // How many steps a run's items take. Items keep their order, so that follows from running totals,
 // which have a number for the end of each step. A run can have a trillion items, so they're counted
 // in batches that share a delay, and never one by one.
-//
-// A server whose memory is full stops any task that takes more than a few MB. So nothing here keeps
-// a number for each step, and only a wide focus keeps one for each delay that there could be.
+// Nothing here keeps a number for each step, so that a long run needs little memory.
 import json { Json }
-import ./scenario { max_steps, Arrivals, Steps }
+import ./histogram { is_percentile, with_batch, Focus, Histogram }
+import ./scenario { Arrivals, Steps }
 import ./source { due_through, Source }
 
 pub type MeanDelay = Decimal(2)
@@ -40,14 +39,6 @@ spec fn delays_through(due: [Int], reached: [Int], last: Int) -> [Int] {
   delays_through(due, reached, last - 1) + [delay_of(due, reached, last)]
 }
 
-// Whether at least `percent` of the items don't exceed the figure, and fewer than that are below
-// it.
-spec fn is_percentile(figure: Int?, percent: Int, delays: [Int], items: Int) -> Bool {
-  limit = figure else return false
-  100 * delays.count(delay => delay < limit + 1) >= percent * items
-    and 100 * delays.count(delay => delay < limit) < percent * items
-}
-
 // Whether the figure is the hundredth that's nearest to the mean, or the even one of two.
 spec fn is_mean(figure: MeanDelay?, total: Int, items: Int) -> Bool {
   mean = figure else return false
@@ -61,15 +52,7 @@ spec fn due_totals(arrivals: Arrivals, initial_items: Int, steps: Int) -> [Int] 
   range_list(0, steps).map(at => initial_items + due_through(arrivals, at + 1) / 1000)
 }
 
-// Where a meter counts delays exactly, which is in a window that begins at each of `starts`. A wide
-// window is as long as the run, and a narrow one has at most about 1,000 steps.
-pub data Focus { starts: List<Int> = [0], is_wide: Bool = false }
-
-// The most memory that a meter with one wide window takes.
-pub const wide_focus_bytes = max_steps * 8
-
-// Measures one part of the delays as a run goes on. A percentile may turn out to be outside its
-// focus, and the run then has to be measured once more, with the `better_focus`.
+// Measures one part of the delays as a run goes on.
 pub type Meter {
   initial_items: Int,
   steps: Steps,
@@ -78,9 +61,7 @@ pub type Meter {
   step: Int = 0,  // How many steps have been recorded.
   items: Int = 0,
   total_delay: Int = 0,
-  width: Int,
-  spans: List<Int>,  // How many items have a delay in each span of `width` steps.
-  windows: List<Window>,
+  histogram: Histogram,
   reached: ProofOnly<List<Int>> = proof_only([]),  // The totals that have been recorded.
 }
   claim @source.due_units == @initial_items * 1000 + due_through(@source.arrivals, @source_step)
@@ -90,7 +71,7 @@ pub type Meter {
   claim every at in 0..@source_step - 1 { @due()[at] <= @items }
 
   // The counts are right for the items that have got far enough.
-  claim @total_delay == @delays().sum() and every window in @windows { window.describes(@delays()) }
+  claim @total_delay == @delays().sum() and @histogram.delays == @delays()
 
 pub spec fn Meter.due(self) -> [Int] { due_totals(@source.arrivals, @initial_items, @steps) }
 spec fn Meter.delays(self) -> [Int] { delays_through(@due(), @reached, @items) }
@@ -102,16 +83,7 @@ pub fn Meter.new(arrivals: Arrivals, initial_items: Int, steps: Steps, focus: Fo
   var source = Source(arrivals, initial_items)
   source.produce(1)
 
-  width = if focus.is_wide { Int(steps) } else { steps.isqrt() + 1 }
-  Meter {
-    initial_items,
-    steps,
-    source,
-    source_step: 1,
-    width,
-    spans: List.filled(steps.ceil_div(width), 0),  // No delay outlasts its run.
-    windows: focus.starts.map(start => Window { start, counts: List.filled(width + 2, 0) }),
-  }
+  Meter { initial_items, steps, source, source_step: 1, histogram: Histogram(steps, focus) }
 }
 
 // Records how many items had got far enough by the end of the next step.
@@ -131,7 +103,7 @@ pub fn Meter.record(edit self, total: Int) {
     invariant 1 <= @source_step <= @steps and old @items <= @items <= total
     invariant every at in 0..@source_step - 1 { due[at] <= @items }
     invariant @total_delay == delays_through(due, @reached, @items).sum()
-    invariant every window in @windows { window.describes(delays_through(due, @reached, @items)) }
+    invariant @histogram.delays == delays_through(due, @reached, @items)
 
     if @source.due() <= @items {
       if @source_step >= @step { panic("no item gets anywhere before it falls due") }
@@ -147,16 +119,7 @@ pub fn Meter.record(edit self, total: Int) {
     }
 
     proof batch_adds(due, @reached, @items, batch, delay)
-    @spans[delay / @width] += batch
-    spec before = delays_through(due, @reached, @items)
-    spec after = delays_through(due, @reached, @items + batch)
-    for next in 0..@windows.size {
-      invariant every at in 0..next { @windows[at].describes(after) }
-      invariant every at in next..@windows.size { @windows[at].describes(before) }
-
-      @windows[next].add(delay, batch)
-    }
-
+    @histogram.add(delay, batch)
     @total_delay += delay * batch
     @items += batch
   }
@@ -182,14 +145,17 @@ pub fn Meter.part(self, all_due: Int) -> Part? {
   Part {
     items: @items,
     mean,
-    p50: try @percentile(50),
-    p95: try @percentile(95),
-    p99: try @percentile(99),
-    max: try @percentile(100),
+    p50: try @histogram.percentile(@items, 50),
+    p95: try @histogram.percentile(@items, 95),
+    p99: try @histogram.percentile(@items, 99),
+    max: try @histogram.percentile(@items, 100),
     pending,
     oldest_pending,
   }
 }
+
+// A focus with which measuring the same run again gives its `part`.
+pub fn Meter.better_focus(self) -> Focus { @histogram.better_focus(@items, [50, 95, 99, 100]) }
 
 // Whether a part has the figures that following each item would give. `due` has the totals of the
 // items that fell due, and `reached` of those that got far enough.
@@ -217,12 +183,6 @@ spec fn is_exact(part: Part, due: [Int], reached: [Int]) -> Bool {
   counts_each_item_once and has_oldest and has_figures
 }
 
-// A focus that has each of this run's percentiles.
-pub fn Meter.better_focus(self) -> Focus {
-  if @items == 0 { return Focus {} }
-  Focus { starts: [50, 95, 99, 100].map(percent => covering(@spans, @items, percent) * @width) }
-}
-
 // The step in which the first item that hasn't got far enough fell due.
 fn Meter.next_due_step(self) -> Int {
   proved require @items < @due()[@steps - 1]
@@ -241,87 +201,13 @@ fn Meter.next_due_step(self) -> Int {
   step
 }
 
-// The least delay that at least `percent` of the items don't exceed, if that's in a window.
-fn Meter.percentile(self, percent: Int) -> Int? {
-  require @items >= 1 and percent >= 1
-  claim if result is not none { is_percentile(result, percent, @delays(), @items) }
-
-  for window in @windows {
-    if window.percentile(@items, percent) is some(found) { return found }
-  }
-
-  none
-}
-
-// `counts` has how many items took fewer steps than `start`, how many took just that many, how many
-// took one more, and so on. Its last has all the rest.
-data Window { start: Int, counts: List<Int> }
-
-// Whether it can tell how many items took fewer steps than `limit`. That number is `below`.
-spec fn Window.knows(self, limit: Int) -> Bool { @start <= limit < @start + @counts.size - 1 }
-
-spec fn Window.below(self, limit: Int) -> Int {
-  opaque
-  if @knows(limit) { @counts[..limit - @start + 1].sum() } else { 0 }
-}
-
-spec fn Window.describes(self, delays: [Int]) -> Bool {
-  every limit: Int {
-    if @knows(limit) { @below(limit) == delays.count(delay => delay < limit) }
-  }
-}
-
-fn Window.add(edit self, delay: Int, batch: Int) {
-  claim @start == old @start and @counts.size == old @counts.size
-  claim every limit: Int {
-    if @knows(limit) {
-      @below(limit) == (old self).below(limit) + if delay < limit { batch } else { 0 }
-    }
-  }
-
-  @counts[(delay - @start + 1).clamp(0, @counts.size - 1)] += batch
-}
-
-fn Window.percentile(self, items: Int, percent: Int) -> Int? {
-  require items >= 1 and percent >= 1
-  claim if result is some(found) {
-    @knows(found)
-      and @knows(found + 1)
-      and 100 * @below(found) < percent * items <= 100 * @below(found + 1)
-  }
-
-  at = covering(@counts, items, percent)
-  if 1 <= at < @counts.size - 1 { @start + at - 1 } else { none }
-}
-
-// The position of the count that brings the total to at least `percent` of the items.
-fn covering(counts: [Int], items: Int, percent: Int) -> Int {
-  require items >= 1 and percent >= 1
-  claim 0 <= result < counts.size
-  claim 100 * counts[..result].sum() < percent * items <= 100 * counts[..result + 1].sum()
-
-  var within = 0
-  for at, count in counts {
-    within += count
-    if 100 * within >= percent * items { return at }
-  }
-
-  panic("the counts add up to the items")
-}
-
 // Counting a batch of items that share a delay is the same as counting each of them.
 proof fn batch_adds(due: [Int], reached: [Int], counted: Int, batch: Int, shared: Int) {
   require counted >= 0 and batch >= 0
   require every item in counted + 1..=counted + batch { delay_of(due, reached, item) == shared }
   decreases batch
-
-  spec before = delays_through(due, reached, counted)
-  spec after = delays_through(due, reached, counted + batch)
-  claim after.sum() == before.sum() + shared * batch
-  claim every limit: Int {
-    after.count(delay => delay < limit)
-      == before.count(delay => delay < limit) + if shared < limit { batch } else { 0 }
-  }
+  claim delays_through(due, reached, counted + batch)
+    == with_batch(delays_through(due, reached, counted), shared, batch)
 
   if batch > 0 { batch_adds(due, reached, counted, batch - 1, shared) }
 }

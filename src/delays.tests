@@ -7,7 +7,7 @@ fn measure(due: [Int], reached: [Int]) -> Part {
     Burst { start: at + 2, length: 1, extra_rate: Rate.units((due[at + 1] - due[at]) * 1000) }
   })
 
-  var focus = Focus {}
+  var focus = Focus.narrow
   for _ in 0..2 {
     var meter = Meter(Arrivals { rate: 0, bursts }, initial_items: due[0], steps: due.size, focus)
     for total in reached { meter.record(total) }

@@ -1,7 +1,8 @@
 // Simulates a scenario to its end, and keeps what a comparison needs. Every figure is about how
 // things stand at the end of a step, as in the spreadsheet's rows.
 import json { Json }
-import ./delays { Delays, Focus, Meter }
+import ./delays { Delays, Meter }
+import ./histogram { Focus }
 import ./scenario { Scenario }
 import ./simulation { Simulation }
 import ./source { due_through }
@@ -58,8 +59,8 @@ spec fn all_due(scenario: Scenario) -> Int {
 // one.
 pub fn simulate_to_end(
   scenario: Scenario,
-  source_focus: Focus = Focus {},
-  end_focus: Focus = Focus {},
+  source_focus: Focus = :narrow,
+  end_focus: Focus = :narrow,
 ) -> Report {
   claim result.fits(scenario)
 

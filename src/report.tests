@@ -159,7 +159,7 @@ test "however long a run is, it's simulated in 2 MB" (sketch: Sketch) {
 
 test "a report is the same however much memory there is to make it in" (sketch: Sketch) {
   scenario = sketch.scenario(steps: each(1, 3, 4, 99, 1100), scale: each(1, largest_scale))
-  wide = Focus { is_wide: true }
+  wide = Focus.wide
   expect simulate_to_end(scenario, wide, wide) == simulate_to_end(scenario)
 }
 
@@ -171,7 +171,7 @@ test "delays of thousands of steps are exact, whether memory is plentiful or sho
     stage_of("store", 60, capacity: 2000, high: 1600, low: 400),
   ]
   scenario = Scenario { steps: 36_000, arrivals: Arrivals { rate: 40, bursts: [burst] }, stages }
-  focus = Focus { is_wide: each(true, false) }
+  focus = each(Focus.wide, Focus.narrow)
   found = simulate_to_end(scenario, focus, focus)
   expect warnings.for_run(scenario, found.summary).is_empty()
   expect found.delays.map(both_figures)

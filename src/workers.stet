@@ -14,7 +14,7 @@ import server/rules
 import server/saved_state { Operator }
 import server/work_queue
 import ./access
-import ./delays { wide_focus_bytes, Focus }
+import ./histogram { wide_focus_bytes, Focus }
 import ./report
 import ./state { database, Run, RunKey, State }
 import ./turns { Turns }
@@ -73,7 +73,12 @@ fn finish(operator: Operator, key: RunKey) {
 
   // A wide focus is up to twice as fast, but every worker may need two. A narrow one works however
   // full memory is.
-  focus = Focus { is_wide: config.has_memory_for_growth(worker_count * 2 * wide_focus_bytes) }
+  focus: Focus = if config.has_memory_for_growth(worker_count * 2 * wide_focus_bytes) {
+    :wide
+  } else {
+    :narrow
+  }
+
   found = cores.compute(() => report.simulate_to_end(run.scenario, focus, focus))
     else fail error.unavailable("the simulation was canceled")
 
