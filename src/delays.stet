@@ -3,9 +3,9 @@
 // in batches that share a delay, and never one by one.
 // Nothing here keeps a number for each step, so that a long run needs little memory.
 import json { Json }
+import ./due_totals { DueTotals }
 import ./histogram { is_percentile, with_batch, Focus, Histogram }
-import ./scenario { Arrivals, Steps }
-import ./source { due_through, Source }
+import ./scenario { Steps }
 
 pub type MeanDelay = Decimal(2)
 
@@ -47,43 +47,39 @@ spec fn is_mean(figure: MeanDelay?, total: Int, items: Int) -> Bool {
     or (twice_the_error == items or twice_the_error == -items) and mean.units % 2 == 0
 }
 
-// How many items have fallen due by the end of each step.
-spec fn due_totals(arrivals: Arrivals, initial_items: Int, steps: Int) -> [Int] {
-  range_list(0, steps).map(at => initial_items + due_through(arrivals, at + 1) / 1000)
-}
-
 // Measures one part of the delays as a run goes on.
-pub type Meter {
-  initial_items: Int,
+pub type Meter<Due: DueTotals> {
   steps: Steps,
-  source: Source,  // It trails the run's own, to find when the next item fell due.
-  source_step: Int,
-  step: Int = 0,  // How many steps have been recorded.
+  trailing: Due,   // It trails the run, to find when the next item fell due.
+  due_step: Int,   // The step that it has got to,
+  due_total: Int,  // and how many items had fallen due by then.
+  step: Int = 0,   // How many steps have been recorded.
   items: Int = 0,
   total_delay: Int = 0,
   histogram: Histogram,
   reached: ProofOnly<List<Int>> = proof_only([]),  // The totals that have been recorded.
 }
-  claim @source.due_units == @initial_items * 1000 + due_through(@source.arrivals, @source_step)
-  claim 1 <= @source_step <= @steps and 0 <= @step <= @steps and @items >= 0
+  claim @due().size == @steps and @trailing.steps_read() == @due_step
+  claim 1 <= @due_step <= @steps and 0 <= @step <= @steps and @items >= 0
+  claim @due_total == @due()[@due_step - 1]
   claim @reached.size == @step and every total in @reached { total <= @items }
   claim @items == (@reached.last() else 0)
-  claim every at in 0..@source_step - 1 { @due()[at] <= @items }
+  claim every at in 0..@due_step - 1 { @due()[at] <= @items }
 
   // The counts are right for the items that have got far enough.
   claim @total_delay == @delays().sum() and @histogram.delays == @delays()
 
-pub spec fn Meter.due(self) -> [Int] { due_totals(@source.arrivals, @initial_items, @steps) }
+pub spec fn Meter.due(self) -> [Int] { @trailing.totals() }
 spec fn Meter.delays(self) -> [Int] { delays_through(@due(), @reached, @items) }
 
-pub fn Meter.new(arrivals: Arrivals, initial_items: Int, steps: Steps, focus: Focus) -> Meter {
+pub fn Meter.new(take due: Due, steps: Steps, focus: Focus) -> Meter<Due> {
+  proved require due.totals().size == steps and due.steps_read() == 0
   claim result.step == 0 and result.steps == steps
-  claim result.due() == due_totals(arrivals, initial_items, steps)
+  claim result.due() == (old due).totals()
 
-  var source = Source(arrivals, initial_items)
-  source.produce(1)
-
-  Meter { initial_items, steps, source, source_step: 1, histogram: Histogram(steps, focus) }
+  var trailing = take due
+  due_total = trailing.next_total()
+  Meter { steps, trailing, due_step: 1, due_total, histogram: Histogram(steps, focus) }
 }
 
 // Records how many items had got far enough by the end of the next step.
@@ -97,25 +93,23 @@ pub fn Meter.record(edit self, total: Int) {
   @reached = proof_only(@reached + [total])
   spec due = (old self).due()
   while @items < total {
-    invariant @source.due_units
-      == @initial_items * 1000 + due_through(@source.arrivals, @source_step)
-    invariant @source.arrivals == old @source.arrivals
-    invariant 1 <= @source_step <= @steps and old @items <= @items <= total
-    invariant every at in 0..@source_step - 1 { due[at] <= @items }
+    invariant @trailing.totals() == due and @trailing.steps_read() == @due_step
+    invariant 1 <= @due_step <= @steps and old @items <= @items <= total
+    invariant @due_total == due[@due_step - 1]
+    invariant every at in 0..@due_step - 1 { due[at] <= @items }
     invariant @total_delay == delays_through(due, @reached, @items).sum()
     invariant @histogram.delays == delays_through(due, @reached, @items)
 
-    if @source.due() <= @items {
-      if @source_step >= @step { panic("no item gets anywhere before it falls due") }
-      @source_step += 1
-      @source.produce(@source_step)
+    if @due_total <= @items {
+      if @due_step >= @step { panic("no item gets anywhere before it falls due") }
+      @due_step += 1
+      @due_total = @trailing.next_total()
       continue
     }
 
-    (batch, delay) = (min(@source.due(), total) - @items, @step - @source_step)
-    prove due[@source_step - 1] == @source.due()
+    (batch, delay) = (min(@due_total, total) - @items, @step - @due_step)
     prove every item in @items + 1..=@items + batch {
-      step_of(due, item) == @source_step - 1 and step_of(@reached, item) == @step - 1
+      step_of(due, item) == @due_step - 1 and step_of(@reached, item) == @step - 1
     }
 
     proof batch_adds(due, @reached, @items, batch, delay)
@@ -188,14 +182,14 @@ fn Meter.next_due_step(self) -> Int {
   proved require @items < @due()[@steps - 1]
   claim result == step_of(@due(), @items + 1) + 1
 
-  var source = copy @source, step = @source_step
-  while source.due() <= @items {
-    invariant source.arrivals == @source.arrivals and 1 <= step <= @steps
-    invariant source.due_units == @initial_items * 1000 + due_through(source.arrivals, step)
+  var trailing = copy @trailing, step = @due_step, total = @due_total
+  while total <= @items {
+    invariant trailing.totals() == @due() and trailing.steps_read() == step
+    invariant 1 <= step <= @steps and total == @due()[step - 1]
     invariant every at in 0..step - 1 { @due()[at] <= @items }
 
     step += 1
-    source.produce(step)
+    total = trailing.next_total()
   }
 
   step

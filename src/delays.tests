@@ -1,15 +1,21 @@
-import ./scenario { max_bursts, Burst, Rate }
+data Listed { all: List<Int>, read_count: Int = 0 }
+
+Listed is DueTotals {
+  spec fn totals(self) -> [Int] { @all }
+  spec fn steps_read(self) -> Int { @read_count }
+
+  fn next_total(edit self) -> Int {
+    @read_count += 1
+    @all[@read_count - 1]
+  }
+}
 
 // Measures as a run does. `due` has the totals of the items that fell due, and `reached` of those
 // that got far enough.
 fn measure(due: [Int], reached: [Int]) -> Part {
-  bursts = List.filled_by(due.size - 1, at => {
-    Burst { start: at + 2, length: 1, extra_rate: Rate.units((due[at + 1] - due[at]) * 1000) }
-  })
-
   var focus = Focus.narrow
   for _ in 0..2 {
-    var meter = Meter(Arrivals { rate: 0, bursts }, initial_items: due[0], steps: due.size, focus)
+    var meter = Meter(Listed { all: copy due }, steps: due.size, focus)
     for total in reached { meter.record(total) }
     if meter.part(all_due: due[due.size - 1]) is some(part) { return part }
     focus = meter.better_focus()
@@ -73,11 +79,9 @@ fn least_covering(delays: [Int], percent: Int) -> Int? {
 type Batch = Int where 0 <= it <= 40
 data Step { falling_due: Batch, room: Batch }
 
-type Rest = List<Step> where it.size <= max_bursts
-
-test "any totals give the figures that following each item does" (first: Step, rest: Rest) {
+fn expect_as_modeled(steps: [Step]) {
   var due = List<Int>(), reached = List<Int>(), due_so_far = 0, reached_so_far = 0
-  for step in [first] + rest {
+  for step in steps {
     due_so_far += step.falling_due
     reached_so_far = min(reached_so_far + step.room, due_so_far)
     due.push(due_so_far)
@@ -85,6 +89,15 @@ test "any totals give the figures that following each item does" (first: Step, r
   }
 
   expect measure(due, reached) == model(due, reached)
+}
+
+test "any totals give the figures that following each item does" (first: Step, rest: List<Step>) {
+  expect_as_modeled([first] + rest)
+}
+
+// A drawn list is seldom this long.
+test "so do the totals of hundreds of steps, whose delays outgrow a narrow focus" {
+  expect_as_modeled(List.filled_by(400, at => Step { falling_due: at % 7, room: at % 5 }))
 }
 
 test "a figure is left out if no item has one" {

@@ -2,6 +2,7 @@
 // things stand at the end of a step, as in the spreadsheet's rows.
 import json { Json }
 import ./delays { Delays, Meter }
+import ./due_totals { Replay }
 import ./histogram { Focus }
 import ./scenario { Scenario }
 import ./simulation { Simulation }
@@ -87,8 +88,9 @@ pub fn simulate_to_end(
     counter: PauseCounter(simulation.is_paused(at)),
   })
 
-  var to_arrive = Meter(scenario.arrivals, simulation.initial_items, scenario.steps, source_focus)
-  var to_finish = Meter(scenario.arrivals, simulation.initial_items, scenario.steps, end_focus)
+  replay = Replay(scenario.arrivals, simulation.initial_items, scenario.steps)
+  var to_arrive = Meter(replay, scenario.steps, source_focus)
+  var to_finish = Meter(replay, scenario.steps, end_focus)
   points = min(scenario.steps, max_chart_points)
   for steps_done in 0..scenario.steps {
     invariant every at, stage in scenario.stages {
