@@ -51,8 +51,8 @@ spec fn is_mean(figure: MeanDelay?, total: Int, items: Int) -> Bool {
 pub type Meter<Due: DueTotals> {
   steps: Steps,
   trailing: Due,   // It trails the run, to find when the next item fell due.
-  due_step: Int,   // The step that it has got to,
-  due_total: Int,  // and how many items had fallen due by then.
+  due_step: Int,   // The step that `trailing` has got to.
+  due_total: Int,  // How many items had fallen due by the end of that step.
   step: Int = 0,   // How many steps have been recorded.
   items: Int = 0,
   total_delay: Int = 0,
@@ -117,6 +117,18 @@ pub fn Meter.record(edit self, total: Int) {
     @total_delay += delay * batch
     @items += batch
   }
+}
+
+// Whether it goes by these due totals, and has recorded `step` steps, in which `items` got far
+// enough.
+pub spec fn Meter.is_at(self, due: [Int], step: Int, items: Int) -> Bool {
+  @due() == due and @step == step and @items == items
+}
+
+// Whether it has recorded a whole run, in which `all_due` items fell due and `items` got far
+// enough.
+pub spec fn Meter.has_ended(self, all_due: Int, items: Int) -> Bool {
+  @step == @steps and @due()[@steps - 1] == all_due and @items == items
 }
 
 // Returns none if a percentile is outside the focus. `all_due` is how many items fell due.

@@ -5,6 +5,8 @@
 import error
 import runtime
 import settings
+import server/config
+import ./histogram { wide_focus_bytes, Focus }
 import ./report { max_chart_points }
 import ./scenario { max_stages }
 
@@ -42,4 +44,10 @@ pub fn Room.check(self, waiting: Int) {
   if @reports is some(reports) and waiting > reports {
     fail error.new(507, "there's no room for another run's result", code: "memory")
   }
+}
+
+// The focus to simulate a run with. A wide one is up to twice as fast, but every worker may have
+// one for each of a run's two delays. A narrow one works however full memory is.
+pub fn focus_for(worker_count: Int) -> Focus {
+  if config.has_memory_for_growth(worker_count * 2 * wide_focus_bytes) { :wide } else { :narrow }
 }

@@ -7,6 +7,7 @@ import ./histogram { Focus }
 import ./scenario { Scenario }
 import ./simulation { Simulation }
 import ./source { due_through }
+import ./tally { Tally }
 
 // A chart has a point for each step, or in a longer run for each of this many spans of steps.
 pub const max_chart_points = 200
@@ -56,13 +57,9 @@ spec fn all_due(scenario: Scenario) -> Int {
     + due_through(scenario.arrivals, scenario.steps) / 1000
 }
 
-// If a percentile of the delays is outside its focus, this simulates the run again with a better
-// one.
-pub fn simulate_to_end(
-  scenario: Scenario,
-  source_focus: Focus = :narrow,
-  end_focus: Focus = :narrow,
-) -> Report {
+// The report is the same whatever the focus, but a narrow one may take a second pass to find the
+// delays' percentiles. histogram.stet explains that.
+pub fn simulate_to_end(scenario: Scenario, focus: Focus = :narrow) -> Report {
   claim result.fits(scenario)
 
   // What the summary tells its reader keeps the simulator's rules.
@@ -82,116 +79,54 @@ pub fn simulate_to_end(
     and found.end_to_end.items == result.summary.finished
     and found.end_to_end.items + found.end_to_end.pending == all_due(scenario)
 
-  var simulation = Simulation(scenario)
-  var source = PauseCounter(simulation.is_source_paused()), peak_backlog = 0
-  var tallies = List.filled_by(scenario.stages.size, at => StageTally {
-    counter: PauseCounter(simulation.is_paused(at)),
-  })
+  first = run_pass(scenario, source_focus: focus, end_focus: focus)
+  if first.report() is some(found) { return found }
 
+  second = run_pass(scenario, first.to_arrive.better_focus(), first.to_finish.better_focus())
+  second.report() else panic("a better focus has every percentile")
+}
+
+// What's known after simulating every step of a run once.
+type Pass {
+  simulation: Simulation,
+  tally: Tally,
+  to_arrive: Meter<Replay>,
+  to_finish: Meter<Replay>,
+}
+  claim @tally.follows(@simulation)
+  claim @to_arrive.has_ended(@simulation.source.due(), @simulation.source.arrived)
+  claim @to_finish.has_ended(@simulation.source.due(), @simulation.finished)
+
+fn run_pass(scenario: Scenario, source_focus: Focus, end_focus: Focus) -> Pass {
+  claim result.simulation.step == scenario.steps
+    and result.simulation.source.due() == all_due(scenario)
+  claim result.simulation.stations.size == scenario.stages.size
+  claim every at, stage in scenario.stages { result.simulation.stations[at].queue.stage == stage }
+
+  var simulation = Simulation(scenario)
+  var tally = Tally(simulation, scenario.steps)
   replay = Replay(scenario.arrivals, simulation.initial_items, scenario.steps)
+  spec due = replay.totals()
   var to_arrive = Meter(replay, scenario.steps, source_focus)
   var to_finish = Meter(replay, scenario.steps, end_focus)
-  points = min(scenario.steps, max_chart_points)
-  for steps_done in 0..scenario.steps {
-    invariant every at, stage in scenario.stages {
-      tallies[at].peak_depth <= stage.capacity
-        and (steps_done == 0 or not tallies[at].chart.is_empty())
-    }
+  for done in 0..scenario.steps {
+    invariant simulation.step == done and tally.follows(simulation)
+    invariant simulation.source.arrivals == scenario.arrivals
+    invariant to_arrive.is_at(due, done, if done == 0 { 0 } else { simulation.source.arrived })
+    invariant to_finish.is_at(due, done, simulation.finished)
 
     simulation.advance()
-    source.record(simulation.is_source_paused())
-    peak_backlog = max(peak_backlog, simulation.source.backlog())
+    tally.record(simulation)
     to_arrive.record(simulation.source.arrived)
     to_finish.record(simulation.finished)
-    point = steps_done * points / scenario.steps
-    for at, station in simulation.stations {
-      invariant every other, stage in scenario.stages {
-        tallies[other].peak_depth <= stage.capacity
-      }
-
-      invariant every done in 0..at { not tallies[done].chart.is_empty() }
-
-      tallies[at].record(point, station.queue.depth, simulation.is_paused(at))
-    }
   }
 
-  due = simulation.source.due()
-
-  // allow(may-not-terminate): a better focus has every percentile, so this happens at most once.
-  (some(at_source), some(end_to_end)) = (to_arrive.part(due), to_finish.part(due))
-    else return simulate_to_end(scenario, to_arrive.better_focus(), to_finish.better_focus())
-
-  var stages = List<StageSummary>()
-  for at, station in simulation.stations {
-    invariant stages.size == at
-    invariant every done in 0..at {
-      stages[done].name == scenario.stages[done].name
-        and stages[done].peak_depth == tallies[done].peak_depth
-    }
-
-    invariant stages.sum(stage => stage.final_depth + stage.final_in_service)
-      == simulation.stations[..at].sum(done => done.held())
-
-    tally = tallies[at]
-    stages.push(StageSummary {
-      name: station.queue.stage.name,
-      peak_depth: tally.peak_depth,
-      mean_depth: MeanDepth.units(tally.total_depth * 100).div(scenario.steps, :half_even),
-      final_depth: station.queue.depth,
-      final_in_service: station.in_service,
-      pauses: tally.counter.pauses,
-    })
-  }
-
-  summary = Summary {
-    arrived: simulation.source.arrived,
-    finished: simulation.finished,
-    source: SourceSummary {
-      final_backlog: simulation.source.backlog(),
-      peak_backlog,
-      pauses: source.pauses,
-    },
-    stages,
-  }
-
-  Report {
-    summary,
-    charts: tallies.map(tally => tally.chart),
-    delays: Delays { at_source, end_to_end },
-  }
+  Pass { simulation, tally, to_arrive, to_finish }
 }
 
-type PauseCounter { pauses: Pauses, was_paused: Bool }
-
-// A pause that began before step 1 counts even if it ends in that step, since it held items back.
-fn PauseCounter.new(starts_paused: Bool) -> PauseCounter {
-  PauseCounter {
-    pauses: Pauses { count: if starts_paused { 1 } else { 0 } },
-    was_paused: starts_paused,
-  }
-}
-
-fn PauseCounter.record(edit self, is_paused: Bool) {
-  if is_paused { @pauses.steps += 1 }
-  if is_paused and not @was_paused { @pauses.count += 1 }
-  @was_paused = is_paused
-}
-
-type StageTally {
-  counter: PauseCounter,
-  peak_depth: Int = 0,
-  total_depth: Int = 0,
-  chart: List<DepthRange> = [],
-}
-
-// `point` is the chart's last point, or the one after it.
-fn StageTally.record(edit self, point: Int, depth: Int, is_paused: Bool) {
-  @counter.record(is_paused)
-  @peak_depth = max(@peak_depth, depth)
-  @total_depth += depth
-
-  if point == @chart.size { @chart.push(DepthRange { least: depth, most: depth }) }
-  edit range = @chart[point]
-  range.least = min(range.least, depth)
-  range.most = max(range.most, depth)
+// Returns none if a percentile of the delays was outside the pass's focus.
+fn Pass.report(self) -> Report? {
+  due = @simulation.source.due()
+  delays = Delays { at_source: try @to_arrive.part(due), end_to_end: try @to_finish.part(due) }
+  Report { summary: @tally.summary(@simulation), charts: @tally.charts(), delays }
 }

@@ -159,8 +159,7 @@ test "however long a run is, it's simulated in 2 MB" (sketch: Sketch) {
 
 test "a report is the same however much memory there is to make it in" (sketch: Sketch) {
   scenario = sketch.scenario(steps: each(1, 3, 4, 99, 1100), scale: each(1, largest_scale))
-  wide = Focus.wide
-  expect simulate_to_end(scenario, wide, wide) == simulate_to_end(scenario)
+  expect simulate_to_end(scenario, :wide) == simulate_to_end(scenario, :narrow)
 }
 
 test "delays of thousands of steps are exact, whether memory is plentiful or short" {
@@ -172,7 +171,7 @@ test "delays of thousands of steps are exact, whether memory is plentiful or sho
   ]
   scenario = Scenario { steps: 36_000, arrivals: Arrivals { rate: 40, bursts: [burst] }, stages }
   focus = each(Focus.wide, Focus.narrow)
-  found = simulate_to_end(scenario, focus, focus)
+  found = simulate_to_end(scenario, focus)
   expect warnings.for_run(scenario, found.summary).is_empty()
   expect found.delays.map(both_figures)
     == some(("1680000 575.56 0 2488 2768 2881 0 -", "1679760 648.95 6 2656 2936 3006 240 5"))

@@ -8,13 +8,12 @@ import cores
 import error
 import logging
 import tasks
-import server/config
 import server/http
 import server/rules
 import server/saved_state { Operator }
 import server/work_queue
 import ./access
-import ./histogram { wide_focus_bytes, Focus }
+import ./memory
 import ./report
 import ./state { database, Run, RunKey, State }
 import ./turns { Turns }
@@ -71,15 +70,8 @@ fn finish(operator: Operator, key: RunKey) {
   (owner, pipeline_id, run_id) = key
   run = access.incomplete_run(database.state(), access.worker_for(operator, owner), key) else return
 
-  // A wide focus is up to twice as fast, but every worker may need two. A narrow one works however
-  // full memory is.
-  focus: Focus = if config.has_memory_for_growth(worker_count * 2 * wide_focus_bytes) {
-    :wide
-  } else {
-    :narrow
-  }
-
-  found = cores.compute(() => report.simulate_to_end(run.scenario, focus, focus))
+  focus = memory.focus_for(worker_count)
+  found = cores.compute(() => report.simulate_to_end(run.scenario, focus))
     else fail error.unavailable("the simulation was canceled")
 
   database.change(rules.no_caller(), (state, tx) => {
