@@ -32,9 +32,12 @@ pub fn Histogram.new(steps: Steps, focus: Focus) -> Histogram {
 
   width = if focus is :wide { Int(steps) } else { steps.isqrt() + 1 }
   starts: List<Int> = if focus is :aimed(chosen) { chosen } else { [0] }
+
+  // No delay outlasts its run. Only a narrow focus can miss a percentile, so no other needs spans.
+  span_count = if focus is :narrow { steps.ceil_div(width) } else { 0 }
   Histogram {
     width,
-    spans: List.filled(steps.ceil_div(width), 0),  // No delay outlasts its run.
+    spans: List.filled(span_count, 0),
     windows: starts.map(start => Window(start, width)),
   }
 }
@@ -57,7 +60,7 @@ pub fn Histogram.add(edit self, delay: Int, batch: Int) {
 
   spec before = @delays
   spec after = with_batch(before, delay, batch)
-  @spans[delay / @width] += batch
+  if not @spans.is_empty() { @spans[delay / @width] += batch }
   for next in 0..@windows.size {
     invariant every at in 0..next { @windows[at].describes(after) }
     invariant every at in next..@windows.size { @windows[at].describes(before) }
@@ -88,7 +91,7 @@ pub fn Histogram.percentile(self, items: Int, percent: Int) -> Int? {
   none
 }
 
-// A focus that has each of these percentiles of the `items`.
+// After a pass with a narrow focus, one that has each of these percentiles of the `items`.
 pub fn Histogram.better_focus(self, items: Int, percents: [Int]) -> Focus {
   if items == 0 { return :narrow }
   :aimed(percents.map(percent => covering(@spans, items, percent) * @width))

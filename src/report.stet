@@ -97,7 +97,8 @@ type Pass {
   claim @to_arrive.has_ended(@simulation.source.due(), @simulation.source.arrived)
   claim @to_finish.has_ended(@simulation.source.due(), @simulation.finished)
 
-fn run_pass(scenario: Scenario, source_focus: Focus, end_focus: Focus) -> Pass {
+// Inlining this makes a long run a few percent faster.
+inline fn run_pass(scenario: Scenario, source_focus: Focus, end_focus: Focus) -> Pass {
   claim result.simulation.step == scenario.steps
     and result.simulation.source.due() == all_due(scenario)
   claim result.simulation.stations.size == scenario.stages.size
