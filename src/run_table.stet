@@ -80,23 +80,23 @@ type Row { id: Str, described: read Scenario, run_id: Str, run: read Run }
 
 // Returns none if the column needs a summary or delays that the run doesn't have yet.
 fn Row.cell(self, column: Column) -> Html? {
-  summary = @run.report?.summary
-  delays = @run.report?.delays
+  found = @run.report
+  delays = found?.delays
   match column {
     :run_name => "<td>{@run.name}</td>"
     :changes => "<td class='changes'>{describe_changes(@described, @run.scenario)}</td>"
-    :arrived => figure_cell((try summary).arrived)
-    :finished => figure_cell((try summary).finished)
-    :peak_backlog => figure_cell((try summary).source.peak_backlog)
-    :final_backlog => figure_cell((try summary).source.final_backlog)
-    :pauses => figure_cell(all_pauses(try summary))
+    :arrived => figure_cell((try found).summary.arrived)
+    :finished => figure_cell((try found).summary.finished)
+    :peak_backlog => figure_cell((try found).summary.source.peak_backlog)
+    :final_backlog => figure_cell((try found).summary.source.final_backlog)
+    :pauses => figure_cell(all_pauses((try found).summary))
     :source_p95 => figure_cell((try delays).at_source.p95)
     :source_max => figure_cell((try delays).at_source.max)
     :end_to_end_p95 => figure_cell((try delays).end_to_end.p95)
     :end_to_end_max => figure_cell((try delays).end_to_end.max)
     :unfinished => figure_cell((try delays).end_to_end.pending)
     :oldest_unfinished => figure_cell((try delays).end_to_end.oldest_pending)
-    :sheet_link => @link_cell(try summary)
+    :sheet_link => @link_cell((try found).summary)
   }
 }
 
