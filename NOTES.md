@@ -44,6 +44,7 @@
 
 - A scenario has up to 1,000,000 steps, 20 stages and 100 bursts. A rate is from 0 to 1,000,000, a
   capacity is at most 1,000,000,000, and a name has 1 to 80 characters.
+- Runs may share a name, and a pipeline may be left with no runs.
 - Each stage needs a name of its own, and a burst can't be longer than its period. Bursts that
   overlap add up.
 - A service rate of 0 is allowed, and models a stage that's down.
@@ -75,5 +76,4 @@
   that the server doesn't answer to always gets its 421 as JSON.
 - A comparison page says that it has stopped updating while it's cut off from the server's events, or
   if its latest refresh failed. Having been hidden doesn't make it say so.
-- A comparison page holds no connection while its tab is hidden, even if it was opened that way. Once
-  it's shown, it catches up and goes on updating.
+- A comparison page that's opened in a hidden tab makes no connection until it's shown.

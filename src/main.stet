@@ -9,9 +9,10 @@
 //     `State.rules`.
 //  7. Results: the sweeps in workers.stet, `State.insert_run` with memory.stet, and `State.rules`.
 //     Simulating needs next to no memory: report.tests. test/full_memory.sh fills a real server.
-//  8. Stored runs: `State.rules`, pinned.tests, and the scripts in test/ that open old data. A sweep
-//     in workers.stet adds the delays.
-//  9. Agreement: the claims in delays.stet and report.stet, sheet.tests and comparison.tests.
+//  8. Stored runs: `State.rules`, pinned.tests and test/upgrade_*.sh. A sweep in workers.stet adds
+//     the delays.
+//  9. Agreement: the claims in histogram.stet, delays.stet and report.stet. sheet.tests and
+//     comparison.tests compare the rest with the spreadsheet.
 // 10. Warnings: warnings.stet, for both the replies and the page.
 // 11. Turns: server/work_queue, and in the sweeps turns.stet.
 // 12. Privacy: access.stet for reads, and `State.rules` for changes.
