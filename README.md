@@ -275,8 +275,8 @@ fails. *Tested* means that `stet test --scripts` tries examples, or generated in
   pauses that the summary counts. It's only tested that a lone stage has a warning whenever its queue
   makes it finish fewer items.
 - Those proofs stop at the calculation. It's only tested that each run gets the report of its own
-  scenario, and that the replies and the page show it.
-  That a saved report has each of its run's stages is checked.
+  scenario, and that the replies and the page show it. That a saved report has each of its run's stages
+  is checked.
 
 **The spreadsheet and the page show the same run.** This is only tested.
 - Tests check the capacities, the order of pauses and resumes and the count of items in the spreadsheet

@@ -96,8 +96,6 @@ pub fn Meter.record(edit self, total: Int) {
     invariant @trailing.totals() == due and @trailing.steps_read() == @due_step
     invariant 1 <= @due_step <= @steps and old @items <= @items <= total
     invariant @due_total == due[@due_step - 1]
-    invariant every at in 0..@due_step - 1 { due[at] <= @items }
-    invariant @total_delay == delays_through(due, @reached, @items).sum()
     invariant @histogram.delays == delays_through(due, @reached, @items)
 
     if @due_total <= @items {
@@ -108,6 +106,8 @@ pub fn Meter.record(edit self, total: Int) {
     }
 
     (batch, delay) = (min(@due_total, total) - @items, @step - @due_step)
+
+    // The whole batch fell due in one step and got far enough in this one, so it shares a delay.
     prove every item in @items + 1..=@items + batch {
       step_of(due, item) == @due_step - 1 and step_of(@reached, item) == @step - 1
     }
@@ -198,7 +198,6 @@ fn Meter.next_due_step(self) -> Int {
   while total <= @items {
     invariant trailing.totals() == @due() and trailing.steps_read() == step
     invariant 1 <= step <= @steps and total == @due()[step - 1]
-    invariant every at in 0..step - 1 { @due()[at] <= @items }
 
     step += 1
     total = trailing.next_total()

@@ -58,17 +58,9 @@ pub fn Histogram.add(edit self, delay: Int, batch: Int) {
   proved require batch >= 0
   claim @delays == with_batch(old @delays, delay, batch)
 
-  spec before = @delays
-  spec after = with_batch(before, delay, batch)
   if not @spans.is_empty() { @spans[delay / @width] += batch }
-  for next in 0..@windows.size {
-    invariant every at in 0..next { @windows[at].describes(after) }
-    invariant every at in next..@windows.size { @windows[at].describes(before) }
-
-    @windows[next].add(delay, batch)
-  }
-
-  @delays = proof_only(after)
+  for next in 0..@windows.size { @windows[next].add(delay, batch) }
+  @delays = proof_only(with_batch(@delays, delay, batch))
 }
 
 // Whether at least `percent` of the items don't exceed the figure, and fewer than that are below
